@@ -1,0 +1,3 @@
+# archstone
+
+Draws full-size cutting templates for the stones of semicircular, segmental and pointed arches.

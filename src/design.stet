@@ -1,0 +1,42 @@
+// What the mason asks for, and whether the span and rise can make the chosen shape.
+import ./units { Length, Unit }
+
+pub type Shape = semicircular | segmental | pointed
+
+// The hole that the arch stands over, in millimeters.
+pub type Opening { pub readonly shape: Shape, pub readonly span: F64, pub readonly rise: F64 }
+
+pub type ShapeProblem = no_rise | rise_is_not_half | rise_too_high | rise_too_low
+
+// A semicircle's rise follows from its span, so it may be left out.
+pub fn Opening.of(shape: Shape, span: Length, rise: Length?, unit: Unit) -> Opening {
+  claim succeeds == match (shape, rise) {
+    (:semicircular, none) => true
+    (:semicircular, some(height)) => height + height == span
+    (:segmental, some(height)) => height + height < span
+    (:pointed, some(height)) => height + height > span
+    (_, none) => false
+  }
+
+  width = unit.to_millimeters(span)
+  height = rise else {
+    if shape != :semicircular { fail ShapeProblem.no_rise }
+    return Opening { shape, span: width, rise: width / 2.0 }
+  }
+
+  match shape {
+    :semicircular => if height * 2 != span { fail ShapeProblem.rise_is_not_half }
+    :segmental => if height * 2 >= span { fail ShapeProblem.rise_too_high }
+    :pointed => if height * 2 <= span { fail ShapeProblem.rise_too_low }
+  }
+
+  Opening { shape, span: width, rise: unit.to_millimeters(height) }
+}
+
+expect Opening.of(:semicircular, 1200, none, :mm).rise == 600.0
+expect Opening.of(:semicircular, 0.6, 0.3, :inch).shape == :semicircular
+expect Opening.of(:segmental, 120, 30, :cm).rise == 300.0
+expect Opening.of(:semicircular, 1200, 600.000001, :mm) fails :rise_is_not_half
+expect Opening.of(:segmental, 1200, 600, :mm) fails :rise_too_high
+expect Opening.of(:pointed, 1200, 600, :mm) fails :rise_too_low
+expect Opening.of(:pointed, 1200, none, :mm) fails :no_rise

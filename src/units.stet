@@ -1,0 +1,32 @@
+// Lengths as the mason writes and reads them. Everything else works in millimeters.
+
+// `places` is how many decimal places a label needs to show a tenth of a millimeter.
+pub table Unit | symbol: Str | size: F64 | places: Int {
+  mm           | "mm"        | 1.0       | 1
+  cm           | "cm"        | 10.0      | 2
+  inch         | "in"        | 25.4      | 3
+}
+
+// A number from the command line. It's exact, so "the rise is half the span" needs no tolerance.
+pub type Exact = Decimal(6)
+
+pub type Length = Exact where 0 < it <= 1_000_000, "has to be more than 0 and at most 1000000"
+pub type Thickness = Exact where 0 <= it <= 1_000_000, "has to be from 0 to 1000000"
+
+pub fn Unit.to_millimeters(self, number: Exact) -> F64 { F64(number) * @size }
+
+// Shows a length that was worked out, as finely as anyone can cut stone.
+pub fn Unit.rounded(self, millimeters: F64) -> Text {
+  "{(millimeters / @size).to_fixed(@places)} {@symbol}"
+}
+
+// Shows a length that the mason gave, or half of one, with nothing rounded away.
+pub fn Unit.in_full(self, millimeters: F64) -> Text {
+  "{(millimeters / @size).to_fixed(7).without_trailing_zeros()} {@symbol}"
+}
+
+expect Unit.mm.rounded(174.46) == "174.5 mm"
+expect Unit.cm.rounded(174.46) == "17.45 cm"
+expect Unit.inch.rounded(254.0) == "10.000 in"
+expect Unit.mm.in_full(1200.0) == "1200 mm"
+expect Unit.inch.in_full(Unit.inch.to_millimeters(0.375) / 2.0) == "0.1875 in"
