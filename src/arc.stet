@@ -1,0 +1,55 @@
+// The curve of the opening's right half, from the end of the span (the springing) up to the crown.
+// The origin is the middle of the span. A place on the ring is given by its `angle` from the
+// springing, as seen from the arc's center, and by its `depth` beyond the opening.
+//
+// Points are measured from the springing and not from the center, so that they stay accurate when
+// the radius is huge.
+import ./design { Opening }
+import ./plane { Point, point }
+
+pub type Arc {
+  pub readonly springing: Point,
+  outward: Point,  // The unit vector from the center to the springing.
+  pub readonly radius: F64,
+  pub readonly sweep: F64,  // The crown's angle.
+}
+
+// A round arch's center is straight below the crown, and a pointed arch's is on the springing line.
+// So one is the other turned on its side, with the half span and the rise swapped.
+pub fn Arc.of(opening: Opening) -> Arc {
+  half_span = opening.span / 2.0
+  is_pointed = opening.shape == :pointed
+  (half_chord, height) = if is_pointed {
+    (opening.rise, half_span)
+  } else {
+    (half_span, opening.rise)
+  }
+
+  radius = radius_of_segment(half_chord, height)
+  Arc {
+    springing: point(half_span, 0.0),
+    outward: if is_pointed { point(1.0, 0.0) } else { point(half_span, radius - height) / radius },
+    radius,
+    sweep: 2.0 * height.atan2(half_chord),
+  }
+}
+
+// The radius of a circle that stands `height` above the middle of a chord.
+fn radius_of_segment(half_chord: F64, height: F64) -> F64 {
+  (half_chord * half_chord + height * height) / (2.0 * height)
+}
+
+pub fn Arc.center(self) -> Point { @springing - @outward * @radius }
+
+pub fn Arc.point_at(self, angle: F64, depth: F64) -> Point {
+  across = depth * angle.cos() - 2.0 * @radius * (angle / 2.0).sin().powi(2)
+  along = (@radius + depth) * angle.sin()
+  @springing + point(across, along).rotate(@outward)
+}
+
+// The angle between a line through the center and a parallel line that's `distance` away, where
+// they cross this depth. It's none if the parallel line misses the circle.
+pub fn Arc.angle_across(self, distance: F64, depth: F64) -> F64? {
+  sine = distance / (@radius + depth)
+  if sine <= 1.0 { sine.asin() } else { none }
+}

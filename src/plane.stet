@@ -1,0 +1,40 @@
+// Points, lines and circular arcs. x runs to the right, y runs up, and angles are in radians.
+import vectors
+
+pub type Point = vectors.Vec2<F64>
+
+pub fn point(x: F64, y: F64) -> Point { Point { x, y } }
+
+// Turns a vector counterclockwise.
+pub fn turned(vector: Point, angle: F64) -> Point { vector.rotate(point(angle.cos(), angle.sin())) }
+
+// A circular arc that turns counterclockwise by `sweep` on its way, or a line if that's 0. It has
+// no center, because a nearly flat arc's is too far away to measure from accurately.
+pub data Curve { from: Point, to: Point, sweep: F64 = 0.0 }
+
+pub fn Curve.is_straight(self) -> Bool { @sweep == 0.0 }
+
+// The distance between the ends.
+pub fn Curve.chord(self) -> F64 { (@to - @from).length() }
+
+// The distance along the curve.
+pub fn Curve.length(self) -> F64 {
+  if @is_straight() { @chord() } else { @chord() * (@sweep / 2.0) / (@sweep / 2.0).sin() }
+}
+
+// The point that's this fraction of the way along.
+pub fn Curve.point_at(self, fraction: F64) -> Point {
+  half = @sweep / 2.0
+  scale = if @is_straight() { fraction } else { (half * fraction).sin() / half.sin() }
+  @from + turned(@to - @from, half * (fraction - 1.0)) * scale
+}
+
+// The unit vector along the curve at `point_at(fraction)`.
+pub fn Curve.direction_at(self, fraction: F64) -> Point {
+  turned((@to - @from) / @chord(), @sweep * (fraction - 0.5))
+}
+
+// The reflection in the y axis. It runs backward, so an outline stays counterclockwise.
+pub fn Curve.mirrored(self) -> Curve {
+  Curve { from: point(-@to.x, @to.y), to: point(-@from.x, @from.y), sweep: @sweep }
+}
