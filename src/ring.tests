@@ -1,0 +1,128 @@
+// These tests measure the stones against the spec's words. They find the centers and the joints in
+// the textbook way, and use nothing from the arc module.
+import math { pi }
+import ./plane { Point, point }
+import ./samples { Sample, arch }
+import ./stone { Side }
+
+const tolerance = 1e-5  // In millimeters.
+
+data Circle { center: Point, radius: F64 }
+
+// The circle through the right end of the span and the crown.
+fn right_circle(design: Design) -> Circle {
+  (span, rise) = (design.opening.span, design.opening.rise)
+  radius = span * span / (8.0 * rise) + rise / 2.0
+  Circle { center: point(0.0, rise - radius), radius }
+}
+
+// A joint's center line, which points away from the opening.
+data Line { through: Point, direction: Point }
+
+fn Line.distance_to_left(self, place: Point) -> F64 { @direction.cross(place - @through) }
+
+// Joint 0 is under the left end of the arch.
+fn center_line(design: Design, joint: Int) -> Line {
+  center = right_circle(design).center
+  springing = (-center.y).atan2(design.opening.span / 2.0 - center.x)
+  crown = (design.opening.rise - center.y).atan2(-center.x)
+  count = design.stone_count
+  angle = springing + (crown - springing) * F64(2 * min(joint, count - joint)) / F64(count)
+  flip = if 2 * joint < count { -1.0 } else { 1.0 }
+  Line {
+    through: point(flip * center.x, center.y),
+    direction: point(flip * angle.cos(), angle.sin()),
+  }
+}
+
+// How far a point is outside the opening's curve.
+fn depth_of(design: Design, place: Point) -> F64 {
+  circle = right_circle(design)
+  (point(place.x.abs(), place.y) - circle.center).length() - circle.radius
+}
+
+fn expect_in_place(design: Design, position: Int, stone: Stone) {
+  for index, edge in stone.edges {
+    next = stone.edges[(index + 1) % stone.edges.size]
+    expect (edge.curve.to - next.curve.from).length() < tolerance
+
+    for fraction in [0.0, 0.3, 0.5, 1.0] {
+      place = edge.curve.point_at(fraction)
+      from_left = -center_line(design, position - 1).distance_to_left(place)
+      from_right = center_line(design, position).distance_to_left(place)
+      error = match edge.side {
+        :inner => depth_of(design, place)
+        :outer => depth_of(design, place) - design.depth
+        :left_joint => from_left - design.mortar / 2.0
+        :right_joint => from_right - design.mortar / 2.0
+      }
+
+      expect error.abs() < tolerance
+
+      // No part of the stone is in a joint or in the opening.
+      expect min(from_left, from_right) > design.mortar / 2.0 - tolerance
+      expect depth_of(design, place) > -tolerance
+    }
+  }
+}
+
+// The corner where a face that's `offset` to the left of a joint's center line meets the opening.
+fn inner_corner(design: Design, joint: Int, offset: F64) -> Point {
+  line = center_line(design, joint)
+  reach = (right_circle(design).radius.powi(2) - offset * offset).sqrt()
+  line.through + line.direction * reach + line.direction.perpendicular() * offset
+}
+
+// Whether both inner corners are clear of the other joint, and far enough apart to cut.
+fn has_room(design: Design, position: Int) -> Bool {
+  half = design.mortar / 2.0
+  left = inner_corner(design, position - 1, -half)
+  right = inner_corner(design, position, half)
+  right.x > left.x and (right - left).length() >= 0.1 - 1e-6
+}
+
+fn expect_true_to_the_spec(design: Design) {
+  stones = cut_stones(design) catch lost {
+    expect not has_room(design, lost.position)
+    return
+  }
+
+  expect stones.size == design.stone_count
+  for index, stone in stones {
+    expect has_room(design, index + 1)
+    expect_in_place(design, index + 1, stone)
+  }
+}
+
+test "the stones keep the opening and leave even joints, unless one has no room" (sample: Sample) {
+  design = sample.design()
+  if design.opening.shape != :pointed { expect_true_to_the_spec(design) }
+}
+
+test "everyday arches" {
+  stones = each(1..=12)
+  design = each(
+    arch(:semicircular, 1200, 600, 250, stones, 10),
+    arch(:segmental, 2400, 300, 350, stones, 6),
+  )
+  expect cut_stones(design).size == stones
+  expect_true_to_the_spec(design)
+}
+
+fn Stone.length_of(self, side: Side) -> F64 {
+  (@edges.first_where(edge => edge.side == side) else panic("it has that side")).curve.length()
+}
+
+test "with no mortar, the stones share the whole curve" {
+  stone = cut_stones(arch(:semicircular, 1200, 600, 250, 9, 0))[3]
+  expect stone.length_of(:inner).is_near(600.0 * pi / 9.0, tolerance)
+  expect stone.length_of(:outer).is_near(850.0 * pi / 9.0, tolerance)
+  expect stone.length_of(:left_joint).is_near(250.0, tolerance)
+}
+
+test "mortar as thick as the inner chord swallows the stone" {
+  // Each of three stones has a chord as long as the radius.
+  expect cut_stones(arch(:semicircular, 200, 100, 50, 3, 99)).size == 3
+  mortar = each(100, 101, 200, 201, 5000)
+  expect cut_stones(arch(:semicircular, 200, 100, 50, 3, mortar)) fails LostStone { position: 1 }
+}

@@ -1,0 +1,38 @@
+// Arches for the tests to try.
+import ./design { Design, Opening, Shape }
+import ./units { Exact }
+
+// An arch in whole millimeters.
+pub fn arch(shape: Shape, span: Int, rise: Int, depth: Int, stones: Int, mortar: Int) -> Design {
+  opening = Opening.of(shape, Exact(span), Exact(rise), :mm) catch _ {
+    panic("the shape is possible")
+  }
+
+  Design { opening, depth: F64(depth), stone_count: stones, mortar: F64(mortar), unit: :mm }
+}
+
+type Dimension = Int where 1 <= it <= 3000
+type FewStones = Int where 1 <= it <= 40
+type Mortar = Int where 0 <= it <= 60
+
+// A generated arch, whose mortar may be too thick. Its rise decides its shape.
+pub data Sample {
+  half_span: Dimension,
+  rise: Dimension?,
+  depth: Dimension,
+  stones: FewStones,
+  mortar: Mortar,
+}
+
+pub fn Sample.design(self) -> Design {
+  rise = @rise else @half_span
+  shape: Shape = if rise == @half_span {
+    :semicircular
+  } else if rise < @half_span {
+    :segmental
+  } else {
+    :pointed
+  }
+
+  arch(shape, 2 * @half_span, rise, @depth, @stones, @mortar)
+}
