@@ -53,3 +53,13 @@ pub fn Arc.angle_across(self, distance: F64, depth: F64) -> F64? {
   sine = distance / (@radius + depth)
   if sine <= 1.0 { sine.asin() } else { none }
 }
+
+// The angle at which a pointed arch's curve crosses the upright line at `x`, at this depth. It's
+// none if the curve doesn't reach that far out.
+pub fn Arc.angle_above(self, x: F64, depth: F64) -> F64? {
+  from_center = x - @center().x
+  to_spare = @springing.x + depth - x
+  if to_spare < 0.0 { return none }
+  height = (to_spare * (@radius + depth + from_center)).sqrt()
+  height.atan2(from_center)
+}

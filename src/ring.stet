@@ -3,6 +3,9 @@
 // The joints' center lines split the opening's curve into equal steps, from springing to springing.
 // Each stone's face is then set back from its center line by half the mortar. The face is parallel
 // to that line, and so doesn't itself point at the center, which keeps the joint's thickness even.
+//
+// A pointed arch's halves meet in a keystone if the count is odd, and otherwise at an upright
+// joint.
 import ./arc { Arc }
 import ./design { Design }
 import ./plane { Curve }
@@ -13,14 +16,13 @@ pub data LostStone { position: Int }
 
 // Returns the stones where they stand in the arch, from left to right. Positions count from 1.
 pub fn cut_stones(design: Design) -> List<Stone> {
-  require design.opening.shape != :pointed
   claim if succeeds { result.size == design.stone_count }
 
   ring = Ring { arc: Arc.of(design.opening), design }
   var stones = List<Stone>()
   for index in 0..design.stone_count {
     position = index + 1
-    edges = ring.plain_stone(design.stone_count - position) else fail LostStone { position }
+    edges = ring.stone_at(position) else fail LostStone { position }
     stones.push(Stone.of(edges) else fail LostStone { position })
   }
 
@@ -43,6 +45,39 @@ fn Ring.face(self, joint: Int, offset: F64) -> Face? {
   inner = try @arc.angle_across(offset.abs(), 0.0)
   outer = try @arc.angle_across(offset.abs(), @design.depth)
   Face { inner: angle + inner.copysign(offset), outer: angle + outer.copysign(offset) }
+}
+
+// The upright face that's `x` to the right of a pointed arch's middle.
+fn Ring.upright_face(self, x: F64) -> Face? {
+  Face { inner: try @arc.angle_above(x, 0.0), outer: try @arc.angle_above(x, @design.depth) }
+}
+
+fn Ring.stone_at(self, position: Int) -> List<Edge>? {
+  on_left = position - 1
+  on_right = @design.stone_count - position
+  if @design.opening.shape != :pointed { return @plain_stone(on_right) }
+  if on_left == on_right { return @pointed_keystone(on_right) }
+
+  below = min(on_left, on_right)
+  is_at_top = (on_left - on_right).abs() == 1
+  edges = try if is_at_top { @stone_beside_point(below) } else { @plain_stone(below) }
+  if on_left < on_right { mirror_image(edges) } else { edges }
+}
+
+fn mirror_image(edges: [Edge]) -> List<Edge> { edges.reversed().map(edge => edge.mirrored()) }
+
+// The stone between this joint and the upright one.
+fn Ring.stone_beside_point(self, joint: Int) -> List<Edge>? {
+  half_joint = @design.mortar / 2.0
+  @outline(try @face(joint, half_joint), try @upright_face(half_joint))
+}
+
+// The stone from this joint over the point to the matching joint on the left.
+fn Ring.pointed_keystone(self, joint: Int) -> List<Edge>? {
+  half = try @outline(try @face(joint, @design.mortar / 2.0), try @upright_face(0.0))
+  [face, outer, _middle, inner] = half else panic("an outline has four edges")
+  right_half = [Edge { ..inner, side: :inner_right }, face, Edge { ..outer, side: :outer_right }]
+  right_half + mirror_image(right_half)
 }
 
 // The stone between this joint and the next one.

@@ -12,6 +12,11 @@ data Circle { center: Point, radius: F64 }
 // The circle through the right end of the span and the crown.
 fn right_circle(design: Design) -> Circle {
   (span, rise) = (design.opening.span, design.opening.rise)
+  if design.opening.shape == :pointed {
+    radius = span / 4.0 + rise * rise / span
+    return Circle { center: point(span / 2.0 - radius, 0.0), radius }
+  }
+
   radius = span * span / (8.0 * rise) + rise / 2.0
   Circle { center: point(0.0, rise - radius), radius }
 }
@@ -23,6 +28,10 @@ fn Line.distance_to_left(self, place: Point) -> F64 { @direction.cross(place - @
 
 // Joint 0 is under the left end of the arch.
 fn center_line(design: Design, joint: Int) -> Line {
+  if 2 * joint == design.stone_count {
+    return Line { through: point(0.0, 0.0), direction: point(0.0, 1.0) }
+  }
+
   center = right_circle(design).center
   springing = (-center.y).atan2(design.opening.span / 2.0 - center.x)
   crown = (design.opening.rise - center.y).atan2(-center.x)
@@ -51,8 +60,8 @@ fn expect_in_place(design: Design, position: Int, stone: Stone) {
       from_left = -center_line(design, position - 1).distance_to_left(place)
       from_right = center_line(design, position).distance_to_left(place)
       error = match edge.side {
-        :inner => depth_of(design, place)
-        :outer => depth_of(design, place) - design.depth
+        :inner | :inner_left | :inner_right => depth_of(design, place)
+        :outer | :outer_left | :outer_right => depth_of(design, place) - design.depth
         :left_joint => from_left - design.mortar / 2.0
         :right_joint => from_right - design.mortar / 2.0
       }
@@ -68,17 +77,26 @@ fn expect_in_place(design: Design, position: Int, stone: Stone) {
 
 // The corner where a face that's `offset` to the left of a joint's center line meets the opening.
 fn inner_corner(design: Design, joint: Int, offset: F64) -> Point {
+  circle = right_circle(design)
+  if 2 * joint == design.stone_count {
+    height = (circle.radius.powi(2) - (offset.abs() - circle.center.x).powi(2)).sqrt()
+    return point(-offset, circle.center.y + height)
+  }
+
   line = center_line(design, joint)
-  reach = (right_circle(design).radius.powi(2) - offset * offset).sqrt()
+  reach = (circle.radius.powi(2) - offset * offset).sqrt()
   line.through + line.direction * reach + line.direction.perpendicular() * offset
 }
 
-// Whether both inner corners are clear of the other joint, and far enough apart to cut.
+// Whether the inner corners are in order, and far enough apart to cut. If a face misses the opening
+// altogether, its corner isn't a number, and the comparisons are false.
 fn has_room(design: Design, position: Int) -> Bool {
   half = design.mortar / 2.0
   left = inner_corner(design, position - 1, -half)
   right = inner_corner(design, position, half)
-  right.x > left.x and (right - left).length() >= 0.1 - 1e-6
+  has_point = design.opening.shape == :pointed and 2 * position - 1 == design.stone_count
+  next = if has_point { point(0.0, design.opening.rise) } else { right }
+  next.x > left.x and (next - left).length() >= 0.1 - 1e-6
 }
 
 fn expect_true_to_the_spec(design: Design) {
@@ -95,8 +113,7 @@ fn expect_true_to_the_spec(design: Design) {
 }
 
 test "the stones keep the opening and leave even joints, unless one has no room" (sample: Sample) {
-  design = sample.design()
-  if design.opening.shape != :pointed { expect_true_to_the_spec(design) }
+  expect_true_to_the_spec(sample.design())
 }
 
 test "everyday arches" {
@@ -104,6 +121,8 @@ test "everyday arches" {
   design = each(
     arch(:semicircular, 1200, 600, 250, stones, 10),
     arch(:segmental, 2400, 300, 350, stones, 6),
+    arch(:pointed, 1200, 1039, 250, stones, 10),
+    arch(:pointed, 400, 900, 150, stones, 3),
   )
   expect cut_stones(design).size == stones
   expect_true_to_the_spec(design)
@@ -125,4 +144,16 @@ test "mortar as thick as the inner chord swallows the stone" {
   expect cut_stones(arch(:semicircular, 200, 100, 50, 3, 99)).size == 3
   mortar = each(100, 101, 200, 201, 5000)
   expect cut_stones(arch(:semicircular, 200, 100, 50, 3, mortar)) fails LostStone { position: 1 }
+}
+
+test "a pointed keystone's point is the crown" {
+  keystone = cut_stones(arch(:pointed, 400, 400, 100, 5, 10))[2]
+  expect keystone.edges.map(edge => edge.side)
+    == [:inner_right, :right_joint, :outer_right, :outer_left, :left_joint, :inner_left]
+  expect (keystone.edges[0].curve.from - point(0.0, 400.0)).length() < tolerance
+}
+
+test "the upright joint can swallow the top stones of a steep arch, and no others" {
+  expect cut_stones(arch(:pointed, 200, 1000, 100, 21, 40)).size == 21
+  expect cut_stones(arch(:pointed, 200, 1000, 100, 20, 40)) fails LostStone { position: 10 }
 }

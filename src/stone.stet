@@ -1,21 +1,29 @@
 // The outline of one stone's face.
 import ./plane { Curve }
 
-// Left and right are as seen from the front, with the stone's inner edge at the bottom.
-pub table Side | label: Str {
-  inner        | "inner arc"
-  outer        | "outer arc"
-  left_joint   | "left joint"
-  right_joint  | "right joint"
+// Left and right are as seen from the front, with the stone's inner edge at the bottom. A pointed
+// arch's keystone has a left and a right half of each arc.
+pub table Side | label: Str        | mirrored: Side {
+  inner        | "inner arc"       | :inner
+  inner_left   | "left inner arc"  | :inner_right
+  inner_right  | "right inner arc" | :inner_left
+  outer        | "outer arc"       | :outer
+  outer_left   | "left outer arc"  | :outer_right
+  outer_right  | "right outer arc" | :outer_left
+  left_joint   | "left joint"      | :right_joint
+  right_joint  | "right joint"     | :left_joint
 }
 
 pub data Edge { side: Side, curve: Curve }
+
+// The matching edge in the other half of the arch.
+pub fn Edge.mirrored(self) -> Edge { Edge { side: @side.mirrored, curve: @curve.mirrored() } }
 
 // Labels show tenths of a millimeter, so a shorter edge counts as gone. This is a hair under 0.1,
 // so that rounding can't lose an edge of exactly that length.
 const shortest_edge = 0.099999
 
-// The edges run counterclockwise, starting with the right joint.
+// The edges run counterclockwise.
 pub type Stone { pub readonly edges: List<Edge> }
   claim every edge in @edges { edge.curve.chord() >= shortest_edge }
 
