@@ -6,7 +6,7 @@ pub type Shape = semicircular | segmental | pointed
 // The hole that the arch stands over, in millimeters.
 pub type Opening { pub readonly shape: Shape, pub readonly span: F64, pub readonly rise: F64 }
 
-pub type StoneCount = Int where 1 <= it <= 10_000
+pub type StoneCount = Int where 1 <= it <= 10_000, "has to be from 1 to 10000"
 
 // `depth` and `mortar` are in millimeters. `unit` is only for showing lengths.
 pub data Design { opening: Opening, depth: F64, stone_count: StoneCount, mortar: F64, unit: Unit }

@@ -2,20 +2,30 @@
 import cli
 import io
 import system
-import ./design { Opening, Shape }
+import ./design { Design, Opening, Shape, StoneCount }
 import ./refusals
-import ./units { Length, Unit }
+import ./ring
+import ./units { Length, Thickness, Unit }
+import ./wording
 
 // Draws full-size cutting templates for the stones of an arch.
 data Options {
-  shape: Shape,      // semicircular, segmental or pointed
-  span: Length,      // the clear width of the opening
-  rise: Length?,     // the height of the curve. A semicircular arch needs none
-  unit: Unit = :mm,  // the unit of every length, here and on the drawings
+  shape: Shape,        // semicircular, segmental or pointed
+  span: Length,        // the clear width of the opening
+  rise: Length?,       // the height of the curve. A semicircular arch needs none
+  depth: Length,       // the depth of the stone ring, from its inner curve to its outer one
+  stones: StoneCount,  // how many stones make the ring
+  mortar: Thickness,   // the thickness of each joint, which may be 0
+  unit: Unit = :mm,    // the unit of every length, here and on the drawings
 }
 
 Options is cli.Cli {
-  shape as "SHAPE", span as "--span LENGTH", rise as "--rise LENGTH", unit as "--unit"
+  shape as "SHAPE",
+  span as "--span LENGTH",
+  rise as "--rise LENGTH",
+  depth as "--depth LENGTH",
+  mortar as "--mortar LENGTH",
+  unit as "--unit"
 }
 
 fn refuse(reason: Str) -> u8 { io.report(1, "archstone: {system.unquoted_line(reason)}") }
@@ -27,6 +37,16 @@ fn main() -> u8 {
     return refuse(refusals.wrong_shape(problem, options.shape, options.span, unit))
   }
 
-  Console.print("span {unit.in_full(opening.span)}, rise {unit.in_full(opening.rise)}")
+  design = Design {
+    opening,
+    depth: unit.to_millimeters(options.depth),
+    stone_count: options.stones,
+    mortar: unit.to_millimeters(options.mortar),
+    unit,
+  }
+
+  stones = ring.cut_stones(design) catch lost { return refuse(refusals.lost_stone(lost, design)) }
+
+  for line in wording.cutting_list(design, stones) { Console.print(line) }
   0
 }

@@ -7,35 +7,85 @@ fn expect_refusal(arguments: Str, reason: Str) {
   expect run_command(arguments) == CommandResult { exit_code: 1, stderr: "archstone: {reason}\n" }
 }
 
+const ring_options = "--depth 250 --stones 9 --mortar 10"
+
+// By hand, the inner arc is 600 (pi / 9 - 2 asin(5 / 600)).
 test "a semicircle's rise may be left out" with scenarios {
   with_tool(() => {
-    expect run_command("semicircular --span 1201")
-      == CommandResult { stdout: "span 1201 mm, rise 600.5 mm\n" }
+    listing = """
+      A semicircular arch, span 1200 mm, rise 600 mm
+      9 stones, depth 250 mm, mortar 10 mm
+
+      Stones 1 to 9, all alike
+        inner arc 199.4 mm, chord 198.5 mm
+        outer arc 286.7 mm, chord 285.3 mm
+        left joint 250.0 mm
+        right joint 250.0 mm
+
+      """
+    expect run_command("semicircular --span 1200 {ring_options}")
+      == CommandResult { stdout: listing }
   })
+}
+
+test "mortar that would swallow a stone is refused, with the thickest that wouldn't"
+    with scenarios {
+  with_tool(() => {
+    small = "semicircular --span 200 --depth 50 --stones 3"
+    expect_refusal(
+      "{small} --mortar 100",
+      "100 mm of mortar would swallow stone 1, leaving no inner edge to cut. With this many stones, the mortar can be at most 99.9 mm",
+    )
+    expect run_command("{small} --mortar 99.9").exit_code == 0
+  })
+}
+
+test "stones that are too small aren't blamed on the mortar" with scenarios {
+  arguments = each("--depth 50 --stones 10000", "--depth 0.09 --stones 3")
+  with_tool(
+    () => expect_refusal(
+      "semicircular --span 200 --mortar 1 {arguments}",
+      "even with no mortar, a stone would have an edge under 0.1 mm. Use fewer stones, or check the lengths and their --unit",
+    )
+  )
 }
 
 test "a rise that can't make the shape is refused" with scenarios {
   with_tool(() => {
     expect_refusal(
-      "semicircular --span 1200 --rise 500",
+      "semicircular --span 1200 --rise 500 {ring_options}",
       "a semicircular arch's rise is exactly half its span (600 mm). A lower arch is segmental, and a higher one is pointed",
     )
     expect_refusal(
-      "segmental --span 1200 --rise 600",
+      "segmental --span 1200 --rise 600 {ring_options}",
       "a segmental arch's rise has to be less than half its span (600 mm)",
     )
     expect_refusal(
-      "pointed --span 37 --rise 18.5 --unit inch",
+      "pointed --span 37 --rise 18.5 --unit inch {ring_options}",
       "a pointed arch's rise has to be more than half its span (18.5 in)",
     )
-    expect_refusal("pointed --span 1200", "a pointed arch needs a --rise")
+    expect_refusal("pointed --span 1200 {ring_options}", "a pointed arch needs a --rise")
   })
 }
 
 test "a span that isn't a usable length is a mistake in the command line" with scenarios {
   span = each("0", "-5", "nan", "inf", "1000001", "12mm", "0.0000001")
   with_tool(() => {
-    outcome = run_command("semicircular --span {span}")
+    outcome = run_command("semicircular --span {span} {ring_options}")
     expect outcome.exit_code == 2 and outcome.stderr.contains("--span")
+  })
+}
+
+test "the ring's numbers are checked too" with scenarios {
+  (option, value) = each(
+    ("--depth", "0"),
+    ("--stones", "0"),
+    ("--stones", "10001"),
+    ("--stones", "2.5"),
+    ("--mortar", "-1"),
+  )
+  with_tool(() => {
+    outcome = run_command("semicircular --span 1200 {ring_options} {option} {value}")
+    expect outcome.exit_code == 2 and outcome.stderr.contains(option)
   })
 }

@@ -1,0 +1,23 @@
+import ./ring
+import ./samples { Sample }
+
+test "the runs list each stone once, and their stones are alike" (sample: Sample) {
+  design = sample.design()
+  stones = ring.cut_stones(design) catch _ { return }
+
+  var next = 1
+  for run in runs(design) {
+    expect run.first == next and run.last >= next
+    next = run.last + 1
+    for stone in stones[run.first..run.last] {
+      expect stone.edges.size == stones[run.first - 1].edges.size
+      for listed in stones[run.first - 1].edges {
+        edge = stone.edges.first_where(edge => edge.side == listed.side) else panic("no such side")
+        expect edge.curve.length().is_near(listed.curve.length(), 1e-6)
+        expect edge.curve.chord().is_near(listed.curve.chord(), 1e-6)
+      }
+    }
+  }
+
+  expect next == design.stone_count + 1
+}
