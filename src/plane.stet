@@ -38,3 +38,32 @@ pub fn Curve.direction_at(self, fraction: F64) -> Point {
 pub fn Curve.mirrored(self) -> Curve {
   Curve { from: point(-@to.x, @to.y), to: point(-@from.x, @from.y), sweep: @sweep }
 }
+
+// Splits the curve into equal pieces that turn by no more than `max_sweep`.
+pub fn Curve.pieces(self, max_sweep: F64) -> List<Curve> {
+  needed = (@sweep.abs() / max_sweep).ceil().to_int() else panic("a sweep is finite")
+  count = max(needed, 1)
+  List.filled_by(count, index => Curve {
+    from: @point_at(F64(index) / F64(count)),
+    to: @point_at(F64(index + 1) / F64(count)),
+    sweep: @sweep / F64(count),
+  })
+}
+
+// An upright rectangle.
+pub data Rectangle { low: Point, high: Point }
+
+pub fn Rectangle.size(self) -> Point { @high - @low }
+pub fn Rectangle.middle(self) -> Point { @low.mix(@high, 0.5) }
+
+pub fn Rectangle.outline(self) -> List<Curve> {
+  polygon([@low, point(@high.x, @low.y), @high, point(@low.x, @high.y)])
+}
+
+// The lines that join these corners in a loop.
+pub fn polygon(corners: [Point]) -> List<Curve> {
+  List.filled_by(corners.size, index => Curve {
+    from: corners[index],
+    to: corners[(index + 1) % corners.size],
+  })
+}

@@ -28,3 +28,10 @@ test "a mirrored arc has the mirrored points, in reverse" {
   original = quarter_circle.point_at(0.25)
   expect is_near(quarter_circle.mirrored().point_at(0.75), point(-original.x, original.y))
 }
+
+test "an arc's pieces add up to it" {
+  pieces = quarter_circle.pieces(0.5)
+  expect pieces.size == 4
+  expect is_near(pieces[0].from, quarter_circle.from) and is_near(pieces[3].to, quarter_circle.to)
+  expect pieces.all(piece => piece.length().is_near(quarter_circle.length() / 4.0, 1e-9))
+}
