@@ -1,4 +1,5 @@
 // Points, lines and circular arcs. x runs to the right, y runs up, and angles are in radians.
+import math { pi }
 import vectors
 
 pub type Point = vectors.Vec2<F64>
@@ -39,6 +40,25 @@ pub fn Curve.mirrored(self) -> Curve {
   Curve { from: point(-@to.x, @to.y), to: point(-@from.x, @from.y), sweep: @sweep }
 }
 
+// Applies a turn or a shift to the curve. Scaling it evenly works too.
+pub fn Curve.moved(self, move: fn(Point) -> Point) -> Curve {
+  Curve { from: move(@from), to: move(@to), sweep: @sweep }
+}
+
+// The ends, and any points between them where the curve runs level or upright.
+fn Curve.extremes(self) -> List<Point> {
+  var found: List<Point> = [@from, @to]
+  if @is_straight() { return found }
+
+  start = @direction_at(0.0)
+  for quarter_turns in -6..=6 {
+    fraction = (F64(quarter_turns) * pi / 2.0 - start.y.atan2(start.x)) / @sweep
+    if 0.0 < fraction < 1.0 { found.push(@point_at(fraction)) }
+  }
+
+  found
+}
+
 // Splits the curve into equal pieces that turn by no more than `max_sweep`.
 pub fn Curve.pieces(self, max_sweep: F64) -> List<Curve> {
   needed = (@sweep.abs() / max_sweep).ceil().to_int() else panic("a sweep is finite")
@@ -52,6 +72,16 @@ pub fn Curve.pieces(self, max_sweep: F64) -> List<Curve> {
 
 // An upright rectangle.
 pub data Rectangle { low: Point, high: Point }
+
+// The smallest rectangle that holds these curves.
+pub fn Rectangle.around(curves: [Curve]) -> Rectangle {
+  var bounds = Rectangle { low: curves[0].from, high: curves[0].from }
+  for place in curves.flat_map(curve => curve.extremes()) {
+    bounds = Rectangle { low: bounds.low.min(place), high: bounds.high.max(place) }
+  }
+
+  bounds
+}
 
 pub fn Rectangle.size(self) -> Point { @high - @low }
 pub fn Rectangle.middle(self) -> Point { @low.mix(@high, 0.5) }

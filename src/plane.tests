@@ -35,3 +35,10 @@ test "an arc's pieces add up to it" {
   expect is_near(pieces[0].from, quarter_circle.from) and is_near(pieces[3].to, quarter_circle.to)
   expect pieces.all(piece => piece.length().is_near(quarter_circle.length() / 4.0, 1e-9))
 }
+
+test "an arc's bounds include its bulge" {
+  arc = quarter_circle.moved(place => turned(place, pi / 4.0))
+  bounds = Rectangle.around([arc])
+  side = 50.0.sqrt()
+  expect is_near(bounds.low, point(-side, side)) and is_near(bounds.high, point(side, 10.0))
+}

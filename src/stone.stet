@@ -1,5 +1,5 @@
 // The outline of one stone's face.
-import ./plane { Curve }
+import ./plane { Curve, Point }
 
 // Left and right are as seen from the front, with the stone's inner edge at the bottom. A pointed
 // arch's keystone has a left and a right half of each arc.
@@ -31,3 +31,12 @@ pub type Stone { pub readonly edges: List<Edge> }
 pub fn Stone.of(take edges: List<Edge>) -> Stone? {
   if edges.all(edge => edge.curve.chord() >= shortest_edge) { Stone { edges } } else { none }
 }
+
+pub fn Stone.outline(self) -> List<Curve> { @edges.map(edge => edge.curve) }
+
+fn Stone.curve_on(self, side: Side) -> Curve {
+  (@edges.first_where(edge => edge.side == side) else panic("a stone has both joints")).curve
+}
+
+// The vector from the left inner corner to the right one.
+pub fn Stone.base(self) -> Point { @curve_on(:right_joint).from - @curve_on(:left_joint).to }
