@@ -2,7 +2,9 @@
 import cli
 import io
 import system
+import ./booklet { Booklet }
 import ./design { Design, Opening, Shape, StoneCount }
+import ./paper { Paper }
 import ./refusals
 import ./ring
 import ./units { Length, Thickness, Unit }
@@ -17,6 +19,8 @@ data Options {
   stones: StoneCount,  // how many stones make the ring
   mortar: Thickness,   // the thickness of each joint, which may be 0
   unit: Unit = :mm,    // the unit of every length, here and on the drawings
+  paper: Paper = :a4,  // the size of the sheets
+  out: cli.File?,      // the PDF to write (arch.pdf by default)
 }
 
 Options is cli.Cli {
@@ -25,7 +29,9 @@ Options is cli.Cli {
   rise as "--rise LENGTH",
   depth as "--depth LENGTH",
   mortar as "--mortar LENGTH",
-  unit as "--unit"
+  unit as "--unit",
+  paper as "--paper",
+  out as "-o --out"
 }
 
 fn refuse(reason: Str) -> u8 { io.report(1, "archstone: {system.unquoted_line(reason)}") }
@@ -46,7 +52,16 @@ fn main() -> u8 {
   }
 
   stones = ring.cut_stones(design) catch lost { return refuse(refusals.lost_stone(lost, design)) }
+  booklet = Booklet.of(design, stones, options.paper) catch excess {
+    return refuse(refusals.too_many_sheets(excess))
+  }
+
+  path: Path = if options.out is some(file) { file.path() } else { "arch.pdf" }
+  io.save(path, booklet.pdf()) catch e { return io.report(3, "archstone: can't write {e}") }
 
   for line in wording.cutting_list(design, stones) { Console.print(line) }
+  pages = booklet.page_count().with_noun("page", "pages")
+  name = options.out?.text() else "arch.pdf"
+  Console.print("\nWrote {pages} to {name}. Print on {options.paper.name} paper at 100%.")
   0
 }

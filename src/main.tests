@@ -1,10 +1,12 @@
 // These tests run the real main on a simulated machine.
-import server/scenarios { CommandResult, run_command }
+import server/scenarios { CommandResult, read_file, run_command, write_file }
 
 fn with_tool(scene: fn()) { scenarios.run(main, autostart: false, scene) }
 
 fn expect_refusal(arguments: Str, reason: Str) {
+  write_file("arch.pdf", "an earlier drawing")
   expect run_command(arguments) == CommandResult { exit_code: 1, stderr: "archstone: {reason}\n" }
+  expect read_file("arch.pdf") == "an earlier drawing"
 }
 
 const ring_options = "--depth 250 --stones 9 --mortar 10"
@@ -21,6 +23,8 @@ test "a semicircle's rise may be left out" with scenarios {
         outer arc 286.7 mm, chord 285.3 mm
         left joint 250.0 mm
         right joint 250.0 mm
+
+      Wrote 36 pages to arch.pdf. Print on a4 paper at 100%.
 
       """
     expect run_command("semicircular --span 1200 {ring_options}")
@@ -87,5 +91,36 @@ test "the ring's numbers are checked too" with scenarios {
   with_tool(() => {
     outcome = run_command("semicircular --span 1200 {ring_options} {option} {value}")
     expect outcome.exit_code == 2 and outcome.stderr.contains(option)
+  })
+}
+
+test "each stone's sheets carry its position and edge lengths" with scenarios {
+  with_tool(() => {
+    outcome = run_command("semicircular --span 1200 {ring_options} --paper a2 -o door.pdf")
+    expect outcome.stdout.ends_with("Wrote 9 pages to door.pdf. Print on a2 paper at 100%.\n")
+    file = read_file("door.pdf") else panic("it was written")
+    expect file.count("(Stone 1 of 9: left springer)") == 1
+    expect file.count("(Stone 5 of 9: keystone)") == 1
+    expect file.count("(inner arc 199.4 mm, chord 198.5 mm)") == 9
+    expect read_file("arch.pdf") is none
+  })
+}
+
+test "an arch that would take too much paper is refused" with scenarios {
+  with_tool(
+    () => expect_refusal(
+      "semicircular --span 12000 {ring_options} --unit inch",
+      "the templates would take 106,200 sheets, and the limit is 50,000. Check the lengths and their --unit, or choose a larger --paper",
+    )
+  )
+}
+
+test "a file that can't be written is reported" with scenarios {
+  with_tool(() => {
+    outcome = run_command("semicircular --span 1200 {ring_options} -o missing/door.pdf")
+    expect outcome == CommandResult {
+      exit_code: 3,
+      stderr: "archstone: can't write \"missing/door.pdf\": no such file or folder\n",
+    }
   })
 }

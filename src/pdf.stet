@@ -14,6 +14,7 @@ const max_bezier_sweep = 0.1
 pub table Pen | settings: Str {
   cutting     | "0.3 w 0 G [] 0 d"
   fine        | "0.15 w 0 G [] 0 d"
+  frame       | "0.15 w 0.45 G [] 0 d"
   guide       | "0.15 w 0.45 G [2 1.5] 0 d"
 }
 
@@ -72,6 +73,11 @@ pub fn Page.text(
   escaped = text.replace("\\", "\\\\").replace("(", "\\(").replace(")", "\\)")
   matrix = "{pair(direction)} {pair(direction.perpendicular())} {pair(start)}"
   @commands.add("BT /F1 {number(size)} Tf {matrix} Tm ({escaped}) Tj ET\n")
+}
+
+// Writes a level line of text, smaller than `size` if that's what it takes to fit `width`.
+pub fn Page.text_within(edit self, text: Str, start: Point, size: F64, width: F64) {
+  @text(text, start, min(size, width / (letter_width * F64(text.size))))
 }
 
 // Shows part of a larger drawing in `window`, with the drawing's point `corner` at its bottom left.

@@ -1,4 +1,5 @@
 // Tells the mason why an arch can't be drawn, and what would work.
+import ./booklet { TooManySheets, max_sheets }
 import ./design { Design, Shape, ShapeProblem }
 import ./ring { LostStone }
 import ./units { Length, Unit }
@@ -11,6 +12,11 @@ pub fn wrong_shape(problem: ShapeProblem, shape: Shape, span: Length, unit: Unit
     :rise_too_high => "a segmental arch's rise has to be less than {half}"
     :rise_too_low => "a pointed arch's rise has to be more than {half}"
   }
+}
+
+pub fn too_many_sheets(excess: TooManySheets) -> Text {
+  problem = "the templates would take {excess.needed.with_commas()} sheets, and the limit is {max_sheets.with_commas()}"
+  "{problem}. Check the lengths and their --unit, or choose a larger --paper"
 }
 
 pub fn lost_stone(lost: LostStone, design: Design) -> Text {

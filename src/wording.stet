@@ -13,6 +13,20 @@ pub fn ring_name(design: Design) -> Text {
   "{stones}, depth {design.unit.in_full(design.depth)}, mortar {design.unit.in_full(design.mortar)}"
 }
 
+pub fn stone_name(design: Design, position: Int) -> Text {
+  "Stone {position} of {design.stone_count}"
+}
+
+// Where a stone goes, as seen from the front. A springer is the lowest stone on its side.
+pub fn place(design: Design, position: Int) -> Text {
+  (on_left, on_right) = (position - 1, design.stone_count - position)
+  if on_left == on_right { return "keystone" }
+
+  side = if on_left < on_right { "left" } else { "right" }
+  below = min(on_left, on_right)
+  if below == 0 { "{side} springer" } else { "{side} side, no. {below + 1} up" }
+}
+
 // An edge's length, and for an arc also the straight distance that a rule can check.
 pub fn measurements(edge: Edge, unit: Unit) -> List<Text> {
   length = "{edge.side.label} {unit.rounded(edge.curve.length())}"
@@ -24,8 +38,8 @@ pub fn measurements(edge: Edge, unit: Unit) -> List<Text> {
 }
 
 // A line for each edge.
-pub fn edge_lines(stone: Stone, unit: Unit) -> List<Text> {
-  stone.edges.sorted_by(edge => Int(edge.side)).map(edge => measurements(edge, unit).join(", "))
+pub fn edge_lines(edges: [Edge], unit: Unit) -> List<Text> {
+  edges.sorted_by(edge => Int(edge.side)).map(edge => measurements(edge, unit).join(", "))
 }
 
 // Neighboring stones that have the same shape, by position.
@@ -55,7 +69,7 @@ pub fn cutting_list(design: Design, stones: [Stone]) -> List<Text> {
   for run in runs(design) {
     lines.push("")
     lines.push(run.name())
-    for line in edge_lines(stones[run.first - 1], design.unit) { lines.push("  {line}") }
+    for line in edge_lines(stones[run.first - 1].edges, design.unit) { lines.push("  {line}") }
   }
 
   lines

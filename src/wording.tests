@@ -1,5 +1,5 @@
 import ./ring
-import ./samples { Sample }
+import ./samples { Sample, arch }
 
 test "the runs list each stone once, and their stones are alike" (sample: Sample) {
   design = sample.design()
@@ -21,3 +21,13 @@ test "the runs list each stone once, and their stones are alike" (sample: Sample
 
   expect next == design.stone_count + 1
 }
+
+fn places(stones: Int) -> List<Text> {
+  List.filled_by(stones, index => place(arch(:pointed, 1200, 900, 250, stones, 10), index + 1))
+}
+
+expect places(1) == ["keystone"]
+expect places(3) == ["left springer", "keystone", "right springer"]
+
+expect places(4)
+  == ["left springer", "left side, no. 2 up", "right side, no. 2 up", "right springer"]
