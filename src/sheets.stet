@@ -1,5 +1,6 @@
 // Draws the sheets of one stone's template.
 import ./design { Design }
+import ./marking
 import ./paper { Grid, Paper, margin, overlap }
 import ./pdf { Page }
 import ./plane { Point, point, polygon }
@@ -15,6 +16,7 @@ pub fn draw(design: Design, position: Int, template: Template, paper: Paper) -> 
   grid = template.grid
   var stone = Page.new()
   stone.outline(template.outline(), :cutting)
+  for label in marking.mark(design, position, template) { label.draw(edit stone) }
 
   var pages = List<Page>()
   for row in 0..grid.rows.count {

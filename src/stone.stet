@@ -35,8 +35,17 @@ pub fn Stone.of(take edges: List<Edge>) -> Stone? {
 pub fn Stone.outline(self) -> List<Curve> { @edges.map(edge => edge.curve) }
 
 fn Stone.curve_on(self, side: Side) -> Curve {
-  (@edges.first_where(edge => edge.side == side) else panic("a stone has both joints")).curve
+  (@edges.first_where(edge => edge.side == side) else panic("the stone has that side")).curve
 }
 
 // The vector from the left inner corner to the right one.
 pub fn Stone.base(self) -> Point { @curve_on(:right_joint).from - @curve_on(:left_joint).to }
+
+// Halfway from the middle of the inner edge to the middle of the outer one.
+pub fn Stone.middle(self) -> Point {
+  if @edges.any(edge => edge.side == :inner) {
+    @curve_on(:inner).point_at(0.5).mix(@curve_on(:outer).point_at(0.5), 0.5)
+  } else {
+    @curve_on(:inner_right).from.mix(@curve_on(:outer_right).to, 0.5)
+  }
+}

@@ -1,14 +1,14 @@
 // Lays a stone out at full size on as few sheets as it can.
 import math { pi }
 import ./paper { Grid, Paper }
-import ./plane { Curve, Rectangle, point, turned }
+import ./plane { Curve, Point, Rectangle, point, turned }
 import ./stone { Edge, Stone }
 
 // The clear space around the outline, so that it's never drawn along a sheet's frame.
 const padding = 3.0
 
 // The edges are in the middle of the grid, whose bottom left corner is the origin.
-pub data Template { edges: List<Edge>, grid: Grid }
+pub data Template { edges: List<Edge>, middle: Point, grid: Grid }
 
 // The stone stands on its inner edge, unless lying on its side takes fewer sheets.
 pub fn Template.of(stone: Stone, paper: Paper) -> Template {
@@ -29,7 +29,7 @@ fn laid_out(stone: Stone, angle: F64, paper: Paper) -> Template {
     curve: edge.curve.moved(place => turned(place, angle) + shift),
   })
 
-  Template { edges, grid }
+  Template { edges, middle: turned(stone.middle(), angle) + shift, grid }
 }
 
 pub fn Template.outline(self) -> List<Curve> { @edges.map(edge => edge.curve) }

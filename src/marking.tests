@@ -1,0 +1,35 @@
+import ./ring
+import ./samples { arch }
+
+fn marks_on(design: Design, position: Int) -> List<Label> {
+  mark(design, position, Template.of(ring.cut_stones(design)[position - 1], :a4))
+}
+
+test "an everyday stone has its position inside it, and each length beside its own edge" {
+  design = each(
+    arch(:semicircular, 1200, 600, 250, 9, 10),
+    arch(:semicircular, 900, 450, 215, 19, 10),
+    arch(:semicircular, 600, 300, 100, 1, 10),
+    arch(:segmental, 2400, 300, 350, 15, 6),
+    arch(:pointed, 1200, 1000, 250, 9, 10),
+    arch(:pointed, 1200, 1000, 250, 10, 10),
+    arch(:pointed, 500, 450, 110, 9, 10),  // The keystone's point is level with its middle.
+  )
+  for index, stone in ring.cut_stones(design) {
+    template = Template.of(stone, :a4)
+    marks = mark(design, index + 1, template)
+    expect marks[0].lines[0] == "Stone {index + 1} of {design.stone_count}"
+    expect marks.size == 1 + stone.edges.size
+    for label in marks[1..] {
+      nearest = template.edges.min_by(edge => (edge.curve.point_at(0.5) - label.center).length())
+        else panic("a stone has edges")
+      expect label.lines == wording.measurements(nearest, :mm)
+    }
+  }
+}
+
+test "a small stone has just its number, and a tiny one has nothing" {
+  expect marks_on(arch(:semicircular, 60, 30, 10, 9, 1), 4).map(label => label.lines.join(" "))
+    == ["4"]
+  expect marks_on(arch(:semicircular, 6, 3, 1, 9, 0), 4).is_empty()
+}
