@@ -1,30 +1,55 @@
-// Puts all of an arch's templates in one PDF.
+// Puts an overview and all of an arch's templates in one PDF.
 import ./design { Design }
+import ./overview
 import ./paper { Paper }
 import ./pdf { Document }
 import ./sheets
 import ./stone { Stone }
 import ./template { Template }
+import ./wording
 
 // A hundred reams. More than that is a mistyped length, which could otherwise fill the memory.
 pub const max_sheets = 50_000
 
 pub data TooManySheets { needed: Int }
 
-pub type Booklet { design: Design, paper: Paper, templates: List<Template> }
+pub type Booklet { design: Design, paper: Paper, stones: List<Stone>, templates: List<Template> }
 
-pub fn Booklet.of(design: Design, stones: [Stone], paper: Paper) -> Booklet {
+pub fn Booklet.of(design: Design, take stones: List<Stone>, paper: Paper) -> Booklet {
   templates = stones.map(stone => Template.of(stone, paper))
   needed = templates.sum(template => template.grid.sheet_count())
   if needed > max_sheets { fail TooManySheets { needed } }
 
-  Booklet { design, paper, templates }
+  Booklet { design, paper, stones, templates }
 }
 
-pub fn Booklet.page_count(self) -> Int { @templates.sum(template => template.grid.sheet_count()) }
+// The number of a stone's last page. The overview is page 1, and counts as position 0.
+fn Booklet.last_page(self, position: Int) -> Int {
+  1 + @templates[..position].sum(template => template.grid.sheet_count())
+}
+
+pub fn Booklet.page_count(self) -> Int { @last_page(@templates.size) }
+
+// How to set the arch out, and what to cut.
+pub fn Booklet.notes(self) -> List<Text> {
+  var lines: List<Text> = ["A {wording.arch_name(@design)}", wording.ring_name(@design)]
+  lines += wording.setting_out(@design)
+  for run in wording.runs(@design) {
+    (first, last) = (@last_page(run.first - 1) + 1, @last_page(run.last))
+    pages = if first == last { "page {first}" } else { "pages {first} to {last}" }
+    lines.push("")
+    lines.push("{run.name()} ({pages})")
+    for line in wording.edge_lines(@stones[run.first - 1].edges, @design.unit) {
+      lines.push("  {line}")
+    }
+  }
+
+  lines
+}
 
 pub fn Booklet.pdf(self) -> Text {
   var document = Document.new(@paper.size())
+  document.add_page(overview.draw(@design, @stones, @notes(), @paper))
   for index, template in @templates {
     for page in sheets.draw(@design, index + 1, template, @paper) { document.add_page(page) }
   }

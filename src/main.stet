@@ -8,7 +8,6 @@ import ./paper { Paper }
 import ./refusals
 import ./ring
 import ./units { Length, Thickness, Unit }
-import ./wording
 
 // Draws full-size cutting templates for the stones of an arch.
 data Options {
@@ -59,7 +58,7 @@ fn main() -> u8 {
   path: Path = if options.out is some(file) { file.path() } else { "arch.pdf" }
   io.save(path, booklet.pdf()) catch e { return io.report(3, "archstone: can't write {e}") }
 
-  for line in wording.cutting_list(design, stones) { Console.print(line) }
+  for line in booklet.notes() { Console.print(line) }
   pages = booklet.page_count().with_noun("page", "pages")
   name = options.out?.text() else "arch.pdf"
   Console.print("\nWrote {pages} to {name}. Print on {options.paper.name} paper at 100%.")

@@ -17,14 +17,17 @@ test "a semicircle's rise may be left out" with scenarios {
     listing = """
       A semicircular arch, span 1200 mm, rise 600 mm
       9 stones, depth 250 mm, mortar 10 mm
+      Radius: 600.0 mm inner, 850.0 mm outer
+      Center: the middle of the span, on the springing line
+      Supports: level, 5 mm below the springing line
 
-      Stones 1 to 9, all alike
+      Stones 1 to 9, all alike (pages 2 to 37)
         inner arc 199.4 mm, chord 198.5 mm
         outer arc 286.7 mm, chord 285.3 mm
         left joint 250.0 mm
         right joint 250.0 mm
 
-      Wrote 36 pages to arch.pdf. Print on a4 paper at 100%.
+      Wrote 37 pages to arch.pdf. Print on a4 paper at 100%.
 
       """
     expect run_command("semicircular --span 1200 {ring_options}")
@@ -97,7 +100,7 @@ test "the ring's numbers are checked too" with scenarios {
 test "each stone's sheets carry its position and edge lengths" with scenarios {
   with_tool(() => {
     outcome = run_command("semicircular --span 1200 {ring_options} --paper a2 -o door.pdf")
-    expect outcome.stdout.ends_with("Wrote 9 pages to door.pdf. Print on a2 paper at 100%.\n")
+    expect outcome.stdout.ends_with("Wrote 10 pages to door.pdf. Print on a2 paper at 100%.\n")
     file = read_file("door.pdf") else panic("it was written")
     expect file.count("(Stone 1 of 9: left springer)") == 1
     expect file.count("(Stone 5 of 9: keystone)") == 1

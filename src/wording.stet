@@ -1,6 +1,7 @@
 // How an arch and its stones are described, in the terminal and on paper.
+import ./arc { Arc }
 import ./design { Design }
-import ./stone { Edge, Stone }
+import ./stone { Edge }
 import ./units { Unit }
 
 pub fn arch_name(design: Design) -> Text {
@@ -64,13 +65,26 @@ pub fn Run.name(self) -> Text {
   if @first == @last { "Stone {@first}" } else { "Stones {@first} to {@last}, all alike" }
 }
 
-pub fn cutting_list(design: Design, stones: [Stone]) -> List<Text> {
-  var lines: List<Text> = ["A {arch_name(design)}", ring_name(design)]
-  for run in runs(design) {
-    lines.push("")
-    lines.push(run.name())
-    for line in edge_lines(stones[run.first - 1].edges, design.unit) { lines.push("  {line}") }
+// Where to strike the arcs from, and where the supports have to be for the opening to come out
+// right.
+pub fn setting_out(design: Design) -> List<Text> {
+  (arc, unit) = (Arc.of(design.opening), design.unit)
+  center = arc.center()
+  radii =
+    "Radius: {unit.rounded(arc.radius)} inner, {unit.rounded(arc.radius + design.depth)} outer"
+  centers = match design.opening.shape {
+    :semicircular => "Center: the middle of the span, on the springing line"
+    :segmental => "Center: {unit.rounded(center.y.abs())} below the middle of the span"
+    :pointed => "Centers: on the springing line, each {unit.rounded(center.x.abs())} past the middle of the span"
   }
 
-  lines
+  half_joint = unit.in_full(design.mortar / 2.0)
+  supports = if design.opening.shape == :segmental {
+    slope = (90.0 - arc.sweep.to_degrees()).to_fixed(2)
+    "{slope} degrees from level, {half_joint} back from the radius through the span's end"
+  } else {
+    "level, {half_joint} below the springing line"
+  }
+
+  [radii, centers, "Supports: {supports}"]
 }

@@ -31,3 +31,16 @@ expect places(3) == ["left springer", "keystone", "right springer"]
 
 expect places(4)
   == ["left springer", "left side, no. 2 up", "right side, no. 2 up", "right springer"]
+
+test "the setting-out notes of arches with 3-4-5 triangles in them" {
+  expect setting_out(arch(:segmental, 800, 200, 100, 7, 5)) == [
+    "Radius: 500.0 mm inner, 600.0 mm outer",
+    "Center: 300.0 mm below the middle of the span",
+    "Supports: 36.87 degrees from level, 2.5 mm back from the radius through the span's end",
+  ]
+  expect setting_out(arch(:pointed, 400, 400, 100, 7, 10)) == [
+    "Radius: 500.0 mm inner, 600.0 mm outer",
+    "Centers: on the springing line, each 300.0 mm past the middle of the span",
+    "Supports: level, 5 mm below the springing line",
+  ]
+}

@@ -1,0 +1,65 @@
+// The first page: the whole arch in small, above the notes for cutting and setting it.
+import ./design { Design }
+import ./labels { Label, Room }
+import ./paper { Paper, margin }
+import ./pdf { Page }
+import ./plane { Curve, Point, Rectangle, point }
+import ./stone { Stone }
+
+const line_height = 4.2
+
+pub fn draw(design: Design, stones: [Stone], notes: [Text], paper: Paper) -> Page {
+  (left, right, top) = (2.0 * margin, paper.width - 2.0 * margin, paper.height - 2.0 * margin)
+  var page = Page.new()
+  page.text_within("Overview, not at full size", point(left, top), 6.0, right - left)
+  caption =
+    "Seen from the front. The dashed lines are the span, on the springing line, and the rise."
+  page.text_within(caption, point(left, top - 6.0), 3.0, right - left)
+
+  notes_top = 2.0 * margin + line_height * F64(notes.size - 1)
+  for index, line in notes {
+    if line.is_empty() { continue }
+    page.text_within(line, point(left, notes_top - line_height * F64(index)), 3.2, right - left)
+  }
+
+  area = Rectangle { low: point(left, notes_top + 12.0), high: point(right, top - 14.0) }
+  draw_arch(edit page, design, stones, area)
+  page
+}
+
+fn draw_arch(edit page: Page, design: Design, stones: [Stone], area: Rectangle) {
+  half_span = design.opening.span / 2.0
+  guides: List<Curve> = [
+    Curve { from: point(-half_span, 0.0), to: point(half_span, 0.0) },
+    Curve { from: point(0.0, 0.0), to: point(0.0, design.opening.rise) },
+  ]
+  view = View.fitting(Rectangle.around(guides + stones.flat_map(stone => stone.outline())), area)
+
+  for guide in guides {
+    page.line(view.show(guide.from), view.show(guide.to), :guide)
+  }
+
+  for index, stone in stones {
+    outline = stone.outline().map(curve => curve.moved(place => view.show(place)))
+    page.outline(outline, :fine)
+
+    var room = Room.inside(outline)
+    _ = room.place([5.0, 3.5, 2.5, 1.8].map(size => Label {
+      lines: ["{index + 1}"],
+      center: view.show(stone.middle()),
+      direction: point(1.0, 0.0),
+      size,
+    }))
+
+    for label in room.labels { label.draw(edit page) }
+  }
+}
+
+data View { scale: F64, shift: Point }
+
+fn View.fitting(subject: Rectangle, area: Rectangle) -> View {
+  scale = min(area.size().x / subject.size().x, area.size().y / subject.size().y)
+  View { scale, shift: area.middle() - subject.middle() * scale }
+}
+
+fn View.show(self, place: Point) -> Point { place * @scale + @shift }
