@@ -22,10 +22,11 @@ pub type Page { commands: Text }
 
 pub fn Page.new() -> Page { Page { commands: "" } }
 
+// Identical stones round alike, so their errors add up around the ring. Five places keep that tiny.
 fn number(value: F64) -> Text {
   require value.is_finite()
 
-  value.to_fixed(4).without_trailing_zeros()
+  value.to_fixed(5).without_trailing_zeros()
 }
 
 fn pair(place: Point) -> Text { "{number(place.x)} {number(place.y)}" }

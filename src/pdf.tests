@@ -14,7 +14,7 @@ test "the cross-reference table finds every object" {
     expect file[offset..].starts_with("{object} 0 obj\n")
   }
 
-  expect file.count("/MediaBox [0 0 595.2756 841.8898]") == pages
+  expect file.count("/MediaBox [0 0 595.27559 841.88976]") == pages
 }
 
 test "the Bezier curve for an arc stays on its circle" {

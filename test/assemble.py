@@ -1,0 +1,208 @@
+#!/usr/bin/env python3
+"""Does what the mason does, with nothing but the PDF: tapes each stone's sheets together by their
+diamonds, measures the outline, lays the stones joint by joint, and measures the opening.
+
+Points are complex numbers, in millimeters on the paper."""
+import cmath
+import math
+import os
+import re
+import subprocess
+
+TOLERANCE = 0.02
+TOKEN = re.compile(r"\((?:\\.|[^)\\])*\)|\[[^\]]*\]|\S+")
+
+
+def near(a, b, what, tolerance=TOLERANCE):
+    assert abs(a - b) <= tolerance, f"{what}: {a} should be {b}"
+
+
+def cross(a, b):
+    return (a.conjugate() * b).imag
+
+
+def unit(vector):
+    return vector / abs(vector)
+
+
+def read_pages(name):
+    """Follows the file's own index to its pages, as a PDF reader would."""
+    file = open(name, "rb").read().decode("ascii")
+    table = file[int(file.split()[-2]):]
+    offsets = [int(offset) for offset in re.findall(r"(\d{10}) \d{5} [nf] \n", table)]
+
+    def follow(number):
+        start = offsets[int(number)]
+        assert file.startswith(f"{number} 0 obj\n", start)
+        return file[start:file.index("endobj", start)]
+
+    def field(body, key):
+        return follow(re.search(rf"/{key} (\d+) 0 R", body)[1])
+
+    for kid in re.findall(r"(\d+) 0 R", field(field(table, "Root"), "Pages")):
+        length, rest = re.search(r"/Length (\d+) >>\nstream\n(.*)", field(follow(kid), "Contents"), re.S).groups()
+        assert rest[int(length):] == "\nendstream\n"
+        yield Sheet(rest[:int(length)])
+
+
+class Sheet:
+    """A stroke is a list of segments, and a segment is a list of points along it."""
+
+    def __init__(self, commands):
+        self.texts, self.diamonds, self.lines = [], [], []
+        scale, shift, saved, operands = 25.4 / 72, 0, [], []
+        for token in TOKEN.findall(commands):
+            if not token[0].isalpha():
+                operands.append(token)
+                continue
+            if token in ("m", "l", "c", "re", "cm", "w"):
+                numbers = [float(operand) for operand in operands]
+                points = [complex(x, y) * scale + shift for x, y in zip(numbers[::2], numbers[1::2])]
+            if token == "cm":
+                assert numbers[1:4] == [0, 0, numbers[0]]
+                scale, shift = scale * numbers[0], points[2]
+            elif token == "q":
+                saved.append((scale, shift))
+            elif token == "Q":
+                scale, shift = saved.pop()
+            elif token == "re":
+                self.window = (points[0], points[0] + points[1] - shift)
+            elif token == "w":
+                is_cutting_line = numbers[0] > 0.2
+            elif token == "m":
+                stroke, here = [], points[0]
+            elif token in ("l", "c"):
+                stroke.append([here, points[0]] if token == "l" else bezier(here, *points))
+                here = points[-1]
+            elif token == "S":
+                self.lines.append(abs(stroke[0][1] - stroke[0][0]))
+            elif token == "s" and is_cutting_line:
+                self.outline = stroke
+            elif token == "s" and saved:
+                self.diamonds.append(sum(segment[0] for segment in stroke) / 4)
+            elif token == "Tj":
+                self.texts.append(operands[0][1:-1])
+            operands = []
+
+    def shows(self, point):
+        low, high = self.window
+        return low.real <= point.real <= high.real and low.imag <= point.imag <= high.imag
+
+
+def bezier(a, b, c, d):
+    steps = [step / 16 for step in range(17)]
+    return [a * (1 - t) ** 3 + 3 * b * t * (1 - t) ** 2 + 3 * c * t * t * (1 - t) + d * t**3 for t in steps]
+
+
+def tape(sheets):
+    """Returns the outline, having checked that the sheets agree on it and show all of it."""
+    shifts = {}
+    for sheet in sheets:
+        found = re.search(r"row (\d+) of \d+, column (\d+)", " ".join(sheet.texts))
+        row, column = map(int, found.groups()) if found else (1, 1)
+        shift = 0
+        if (row, column) != (1, 1):
+            neighbor, neighbor_shift = shifts[(row, column - 1) if column > 1 else (row - 1, 1)]
+            along = 1 if column > 1 else -1j
+            by_place = lambda point: (round((point / along).real, 2), (point * 1j / along).real)
+            ours = sorted(sheet.diamonds, key=by_place)[:2]
+            theirs = sorted(neighbor.diamonds, key=by_place)[-2:]
+            near(ours[1] - ours[0], theirs[1] - theirs[0], "the diamonds' spacing")
+            shift = neighbor_shift + theirs[0] - ours[0]
+        shifts[row, column] = (sheet, shift)
+        for segment, first in zip(sheet.outline, sheets[0].outline, strict=True):
+            near(segment[0] + shift, first[0], "the outline across a seam")
+
+    for segment in sheets[0].outline:
+        for point in segment:
+            assert any(sheet.shows(point - shift) for sheet, shift in shifts.values()), "a gap"
+    return sheets[0].outline
+
+
+def name_edges(outline):
+    """Names each edge from the outline's shape alone. The arcs run counterclockwise."""
+    edges = []
+    for segment in outline:
+        is_smooth = edges and abs(cmath.phase((segment[1] - segment[0]) / (edges[-1][-1] - edges[-1][-2]))) < 0.02
+        if is_smooth:
+            edges[-1] = edges[-1] + segment[1:]
+        else:
+            edges.append(segment)
+
+    def bulges(edge):
+        return len(edge) > 2 and cross(edge[len(edge) // 2] - edge[0], edge[-1] - edge[0]) > 0
+
+    edges += edges
+    count = len(edges) // 2
+    start = next(i for i in range(count) if len(edges[i]) == 2 and bulges(edges[i + 1]))
+    names = {
+        4: ["right joint", "outer arc", "left joint", "inner arc"],
+        6: ["right joint", "right outer arc", "left outer arc", "left joint", "left inner arc", "right inner arc"],
+    }[count]
+    return dict(zip(names, edges[start:]))
+
+
+def check_labels(sheet, edges, size, precision):
+    for name, edge in edges.items():
+        found = re.search(rf"^{name} ([\d.]+) \w+" + (r", chord ([\d.]+)" if "arc" in name else ""), "\n".join(sheet.texts), re.M)
+        near(float(found[1]) * size, sum(abs(b - a) for a, b in zip(edge, edge[1:])), name, precision)
+        near(float(found.groups()[-1]) * size, abs(edge[-1] - edge[0]), f"the chord of {name}", precision)
+
+
+def check(shape, span, rise, depth, count, mortar, unit_name="mm", paper="a4"):
+    options = f"--span {span} --rise {rise} --depth {depth} --stones {count} --mortar {mortar}"
+    command = f"{shape} {options} --unit {unit_name} --paper {paper}"
+    print(command)
+    subprocess.run([os.environ["PROGRAM"], *command.split()], check=True, stdout=subprocess.DEVNULL)
+    size = {"mm": 1, "cm": 10, "inch": 25.4}[unit_name]
+    span, rise, depth, mortar = (length * size for length in (span, rise, depth, mortar))
+    pages = list(read_pages("arch.pdf"))[1:]
+
+    radius = span / 4 + rise**2 / span if shape == "pointed" else span**2 / (8 * rise) + rise / 2
+    left_center = complex(radius - span / 2, 0) if shape == "pointed" else complex(0, rise - radius)
+
+    def center_for(point):
+        return left_center if point.real < 0 else -left_center.conjugate()
+
+    # Where the next stone's left face goes: its inner corner, and its direction outward. Only the
+    # first is worked out. Each of the others is one joint's thickness from the stone before it.
+    outward = unit(-span / 2 - left_center)
+    corner = first_corner = left_center + outward * complex(math.sqrt(radius**2 - mortar**2 / 4), -mortar / 2)
+    first_outward = outward
+    for position in range(1, count + 1):
+        sheets = [page for page in pages if any(text.startswith(f"Stone {position} of {count}:") for text in page.texts)]
+        edges = name_edges(tape(sheets))
+        for sheet in sheets:
+            check_labels(sheet, edges, size, 0.05 + TOLERANCE)
+            assert sum(abs(line - (101.6 if unit_name == "inch" else 100)) < 0.001 for line in sheet.lines) == 2
+
+        outer, inner = edges["left joint"]
+        turn = outward / unit(outer - inner)
+        laid = {name: [corner + (point - inner) * turn for point in edge] for name, edge in edges.items()}
+        for name, edge in laid.items():
+            for point in edge if "arc" in name else []:
+                near(abs(point - center_for(point)), radius + (depth if "outer" in name else 0), name)
+        if "left inner arc" in laid:
+            near(laid["left inner arc"][-1], rise * 1j, "the crown")
+
+        last_corner, outer = laid["right joint"]
+        outward = unit(outer - last_corner)
+        corner = last_corner - 1j * outward * mortar
+        middle = (last_corner + corner) / 2
+        aim = 0 if shape == "pointed" and 2 * position == count else center_for(middle)
+        near(cross(outward, aim - middle), 0, "how far a joint's center line misses the center")
+
+    near(last_corner, -first_corner.conjugate(), "the last stone's corner")
+    near(outward, -first_outward.conjugate(), "the last joint's direction", 1e-5)
+    near(center_for(middle) + outward * radius, span / 2, "the end of the span")
+
+
+for stones in (1, 2, 3, 8, 9):
+    check("semicircular", 1200, 600, 250, stones, 10)
+    check("segmental", 1800, 300, 220, stones, 8, paper="a3")
+    check("pointed", 1200, 1000, 250, stones, 10)
+check("semicircular", 90.5, 45.25, 21.5, 21, 0, "cm", "a1")
+check("segmental", 72, 12, 10, 13, 0.375, "inch", "letter")
+check("segmental", 1000, 25, 200, 7, 3, paper="a2")
+check("pointed", 24, 48, 8, 12, 1.5, "inch", "tabloid")
+check("pointed", 6000, 3100, 600, 31, 15, paper="a0")
