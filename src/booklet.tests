@@ -1,5 +1,7 @@
+import ./design { Opening, Shape }
 import ./ring
 import ./samples { arch }
+import ./units { Exact, Unit }
 
 test "the notes send the mason to the right pages" {
   design = arch(:pointed, 1200, 1000, 250, 9, 10)
@@ -16,5 +18,41 @@ test "the notes send the mason to the right pages" {
   for position in 1..=9 { expect pages[0].contains("({position})") }
   for (page, position) in [(2, 1), (17, 4), (18, 5), (23, 5), (24, 6), (39, 9)] {
     expect pages[page - 1].contains("(Stone {position} of 9: ")
+  }
+}
+
+// A number from 0.000001 to 999999, as likely to be tiny as huge.
+data AnyNumber { digits: Int, zeros: Int } where 1 <= digits <= 999 and 0 <= zeros <= 9
+
+fn AnyNumber.value(self) -> Exact { Exact.units(@digits * 10.pow(@zeros)) }
+
+type FewStones = Int where 1 <= it <= 6
+
+test "an arch of any proportions is drawn or refused, without a crash" (
+  span: AnyNumber,
+  rise: AnyNumber,
+  depth: AnyNumber,
+  mortar: AnyNumber?,
+  stone_count: FewStones,
+  unit: Unit,
+) {
+  for shape in Shape.all {
+    height: Exact? = if shape == :semicircular { none } else { rise.value() }
+    opening = Opening.of(shape, span.value(), height, unit) catch _ { continue }
+    design = Design {
+      opening,
+      depth: unit.to_millimeters(depth.value()),
+      stone_count,
+      mortar: unit.to_millimeters(mortar?.value() else 0),
+      unit,
+    }
+
+    stones = ring.cut_stones(design) catch _ { continue }
+    booklet = Booklet.of(design, stones, :a0) catch _ { continue }
+
+    // Drawing thousands of sheets is slow, and test/largest.sh does it.
+    if booklet.page_count() <= 100 {
+      expect booklet.pdf().count("/Type /Page ") == booklet.page_count()
+    }
   }
 }

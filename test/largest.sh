@@ -1,0 +1,34 @@
+#!/bin/sh
+# Runs the built program at the ends of its limits.
+set -eu
+
+draws() {
+  "$PROGRAM" "$@" > out
+  grep -q '^Wrote ' out
+  [ "$(tail -n 1 arch.pdf)" = '%%EOF' ]
+  rm arch.pdf
+}
+
+refuses() {
+  reason=$1
+  shift
+  code=0
+  "$PROGRAM" "$@" 2> err || code=$?
+  [ "$code" = 1 ]
+  grep -q "$reason" err
+  [ ! -e arch.pdf ]
+}
+
+# The most stones, and then nearly the most sheets for one stone.
+draws pointed --span 1000000 --rise 1000000 --depth 300 --stones 10000 --mortar 10
+draws semicircular --span 62000 --depth 500 --stones 1 --mortar 10
+
+# The flattest arch, the steepest and the smallest.
+draws segmental --span 1000000 --rise 0.000001 --depth 100 --stones 9999 --mortar 1
+draws pointed --span 0.000001 --rise 1000 --depth 0.1 --stones 9 --mortar 0
+draws semicircular --span 0.1 --depth 0.1 --stones 1 --mortar 0
+
+# A very steep arch's outer point is far above its crown, so this keystone is 14 km tall.
+refuses sheets pointed --span 0.000001 --rise 1000 --depth 100 --stones 9 --mortar 0
+refuses sheets pointed --span 1000000 --rise 1000000 --depth 1000000 --stones 10000 --mortar 0 --unit inch
+refuses swallow pointed --span 1000000 --rise 1000000 --depth 1 --stones 10000 --mortar 1000000 --unit inch
