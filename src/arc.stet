@@ -36,6 +36,12 @@ pub fn Arc.of(opening: Opening) -> Arc {
 
 // The radius of a circle that stands `height` above the middle of a chord.
 fn radius_of_segment(half_chord: F64, height: F64) -> F64 {
+  // With the center one radius below the top, the chord's ends are one radius from it too.
+  claim if 1e-7 <= half_chord <= 1e8 and 1e-7 <= height <= 1e8 {
+    (half_chord * half_chord + (result - height) * (result - height) - result * result).abs()
+      <= 1e-13 * result * result
+  }
+
   (half_chord * half_chord + height * height) / (2.0 * height)
 }
 

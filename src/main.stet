@@ -36,6 +36,17 @@ Options is cli.Cli {
 fn refuse(reason: Str) -> u8 { io.report(1, "archstone: {system.unquoted_line(reason)}") }
 
 fn main() -> u8 {
+  // Nothing is written for an arch that's refused, and success means that the PDF was saved.
+  claim before io.save(_, _, _) {
+    (Opening.of returned _) and (ring.cut_stones returned _) and (Booklet.of returned _)
+  }
+
+  claim never uses files except [io.save]
+  claim if refuse called { result == 1 and io.save never called }
+  claim if result == 0 {
+    after cli.read(_, _, _, _, _) returned _ { io.save returned _ }
+  }
+
   options = cli.read<Options>("archstone") catch e { return cli.report(e) }
   unit = options.unit
   opening = Opening.of(options.shape, options.span, options.rise, unit) catch problem {
