@@ -14,6 +14,24 @@
    a pointed arch's halves meet.
 3. Every joint is as thick as the mortar all the way along, and half of it comes off each face.
 4. If my dimensions can't make the shape, or the mortar would swallow a stone, I'm told why and get
-   no drawing. Any other arch is drawn.
+   no drawing. Any other arch within the limits below is drawn.
 5. Every stone's template prints at full size, and no part of it is lost between sheets.
 6. A template's labels give that stone's position, and the lengths of the edges that are drawn.
+
+## Other rules
+- The joints' center lines divide the inner curve into equal lengths, so a pointed keystone is as long
+  there as any other stone.
+- A stone is swallowed when less than 0.1 mm of its inner edge is left, even if its outer edge remains.
+  A pointed keystone needs that much on each side of its point.
+- That refusal gives the thickest mortar that would work. An arch whose stones are too small even with
+  no mortar gets a different reason.
+- Mortar may be 0, and an arch may be a single stone.
+- Lengths have up to six decimal places and are at most 1,000,000 in the chosen unit. An arch has at
+  most 10,000 stones and 50,000 sheets of templates. The spec gives no limits: these keep the arithmetic
+  accurate, and stop a mistyped length from filling the memory.
+- Labels are rounded to 0.1 mm, 0.01 cm or 0.001 in. The outlines aren't.
+- Left and right are as seen from the front, with the stone's inner edge at the bottom.
+- Every sheet is upright, and a stone is drawn on its side if that saves sheets. A template's sheets
+  form a full rectangle, even where the outline misses some of them.
+- A label that doesn't fit inside the outline is left out there. Each sheet's heading always has it.
+- A refusal leaves an earlier PDF of the same name as it was.
