@@ -9,8 +9,21 @@ import os
 import re
 import subprocess
 
+from pdf_reader import read_pages
+
 TOLERANCE = 0.02
-TOKEN = re.compile(r"\((?:\\.|[^)\\])*\)|\[[^\]]*\]|\S+")
+
+# The standard sizes, upright. ISO 216 gives them in millimeters, and ANSI in inches.
+PAPERS = {
+    "a4": 210 + 297j,
+    "a3": 297 + 420j,
+    "a2": 420 + 594j,
+    "a1": 594 + 841j,
+    "a0": 841 + 1189j,
+    "letter": (8.5 + 11j) * 25.4,
+    "tabloid": (11 + 17j) * 25.4,
+}
+UNPRINTABLE = 25.4 / 4  # An office printer can't reach this close to the paper's edge.
 
 
 def near(a, b, what, tolerance=TOLERANCE):
@@ -25,98 +38,50 @@ def unit(vector):
     return vector / abs(vector)
 
 
-def read_pages(name):
-    """Follows the file's own index to its pages, as a PDF reader would."""
-    file = open(name, "rb").read().decode("ascii")
-    table = file[int(file.split()[-2]):]
-    offsets = [int(offset) for offset in re.findall(r"(\d{10}) \d{5} [nf] \n", table)]
-
-    def follow(number):
-        start = offsets[int(number)]
-        assert file.startswith(f"{number} 0 obj\n", start)
-        return file[start:file.index("endobj", start)]
-
-    def field(body, key):
-        return follow(re.search(rf"/{key} (\d+) 0 R", body)[1])
-
-    for kid in re.findall(r"(\d+) 0 R", field(field(table, "Root"), "Pages")):
-        length, rest = re.search(r"/Length (\d+) >>\nstream\n(.*)", field(follow(kid), "Contents"), re.S).groups()
-        assert rest[int(length):] == "\nendstream\n"
-        yield Sheet(rest[:int(length)])
+def check_paper(page, paper):
+    """The page is the size of the paper, and a printer can reach all that's on it."""
+    near(page.size, PAPERS[paper], "the page's size", 0.001)
+    marks = [point for mark in page.strokes + page.texts if not mark.is_clipped for point in mark.points()]
+    for point in marks + list(page.window or []):
+        rest = page.size - point
+        assert min(point.real, point.imag, rest.real, rest.imag) >= UNPRINTABLE, f"{point} is off the page"
 
 
-class Sheet:
-    """A stroke is a list of segments, and a segment is a list of points along it."""
-
-    def __init__(self, commands):
-        self.texts, self.diamonds, self.lines = [], [], []
-        scale, shift, saved, operands = 25.4 / 72, 0, [], []
-        for token in TOKEN.findall(commands):
-            if not token[0].isalpha():
-                operands.append(token)
-                continue
-            if token in ("m", "l", "c", "re", "cm", "w"):
-                numbers = [float(operand) for operand in operands]
-                points = [complex(x, y) * scale + shift for x, y in zip(numbers[::2], numbers[1::2])]
-            if token == "cm":
-                assert numbers[1:4] == [0, 0, numbers[0]]
-                scale, shift = scale * numbers[0], points[2]
-            elif token == "q":
-                saved.append((scale, shift))
-            elif token == "Q":
-                scale, shift = saved.pop()
-            elif token == "re":
-                self.window = (points[0], points[0] + points[1] - shift)
-            elif token == "w":
-                is_cutting_line = numbers[0] > 0.2
-            elif token == "m":
-                stroke, here = [], points[0]
-            elif token in ("l", "c"):
-                stroke.append([here, points[0]] if token == "l" else bezier(here, *points))
-                here = points[-1]
-            elif token == "S":
-                self.lines.append(abs(stroke[0][1] - stroke[0][0]))
-            elif token == "s" and is_cutting_line:
-                self.outline = stroke
-            elif token == "s" and saved:
-                self.diamonds.append(sum(segment[0] for segment in stroke) / 4)
-            elif token == "Tj":
-                self.texts.append(operands[0][1:-1])
-            operands = []
-
-    def shows(self, point):
-        low, high = self.window
-        return low.real <= point.real <= high.real and low.imag <= point.imag <= high.imag
+def outline_on(sheet):
+    [cutting_line] = [stroke for stroke in sheet.strokes if stroke.is_heavy]
+    assert cutting_line.is_closed and cutting_line.is_clipped
+    return cutting_line.segments
 
 
-def bezier(a, b, c, d):
-    steps = [step / 16 for step in range(17)]
-    return [a * (1 - t) ** 3 + 3 * b * t * (1 - t) ** 2 + 3 * c * t * t * (1 - t) + d * t**3 for t in steps]
+def diamonds_on(sheet):
+    shapes = [stroke for stroke in sheet.strokes if stroke.is_closed and stroke.is_clipped]
+    return [sum(shape.corners()) / 4 for shape in shapes if not shape.is_heavy]
 
 
 def tape(sheets):
     """Returns the outline, having checked that the sheets agree on it and show all of it."""
+    outline = outline_on(sheets[0])
     shifts = {}
     for sheet in sheets:
-        found = re.search(r"row (\d+) of \d+, column (\d+)", " ".join(sheet.texts))
+        found = re.search(r"row (\d+) of \d+, column (\d+)", sheet.notes())
         row, column = map(int, found.groups()) if found else (1, 1)
         shift = 0
         if (row, column) != (1, 1):
             neighbor, neighbor_shift = shifts[(row, column - 1) if column > 1 else (row - 1, 1)]
             along = 1 if column > 1 else -1j
             by_place = lambda point: (round((point / along).real, 2), (point * 1j / along).real)
-            ours = sorted(sheet.diamonds, key=by_place)[:2]
-            theirs = sorted(neighbor.diamonds, key=by_place)[-2:]
+            ours = sorted(diamonds_on(sheet), key=by_place)[:2]
+            theirs = sorted(diamonds_on(neighbor), key=by_place)[-2:]
             near(ours[1] - ours[0], theirs[1] - theirs[0], "the diamonds' spacing")
             shift = neighbor_shift + theirs[0] - ours[0]
         shifts[row, column] = (sheet, shift)
-        for segment, first in zip(sheet.outline, sheets[0].outline, strict=True):
+        for segment, first in zip(outline_on(sheet), outline, strict=True):
             near(segment[0] + shift, first[0], "the outline across a seam")
 
-    for segment in sheets[0].outline:
+    for segment in outline:
         for point in segment:
             assert any(sheet.shows(point - shift) for sheet, shift in shifts.values()), "a gap"
-    return sheets[0].outline
+    return outline
 
 
 def name_edges(outline):
@@ -144,7 +109,7 @@ def name_edges(outline):
 
 def check_labels(sheet, edges, size, precision):
     for name, edge in edges.items():
-        found = re.search(rf"^{name} ([\d.]+) \w+" + (r", chord ([\d.]+)" if "arc" in name else ""), "\n".join(sheet.texts), re.M)
+        found = re.search(rf"^{name} ([\d.]+) \w+" + (r", chord ([\d.]+)" if "arc" in name else ""), sheet.notes(), re.M)
         near(float(found[1]) * size, sum(abs(b - a) for a, b in zip(edge, edge[1:])), name, precision)
         near(float(found.groups()[-1]) * size, abs(edge[-1] - edge[0]), f"the chord of {name}", precision)
 
@@ -156,7 +121,9 @@ def check(shape, span, rise, depth, count, mortar, unit_name="mm", paper="a4"):
     subprocess.run([os.environ["PROGRAM"], *command.split()], check=True, stdout=subprocess.DEVNULL)
     size = {"mm": 1, "cm": 10, "inch": 25.4}[unit_name]
     span, rise, depth, mortar = (length * size for length in (span, rise, depth, mortar))
-    pages = list(read_pages("arch.pdf"))[1:]
+    pages = list(read_pages("arch.pdf"))
+    for page in pages:
+        check_paper(page, paper)
 
     radius = span / 4 + rise**2 / span if shape == "pointed" else span**2 / (8 * rise) + rise / 2
     left_center = complex(radius - span / 2, 0) if shape == "pointed" else complex(0, rise - radius)
@@ -170,11 +137,12 @@ def check(shape, span, rise, depth, count, mortar, unit_name="mm", paper="a4"):
     corner = first_corner = left_center + outward * complex(math.sqrt(radius**2 - mortar**2 / 4), -mortar / 2)
     first_outward = outward
     for position in range(1, count + 1):
-        sheets = [page for page in pages if any(text.startswith(f"Stone {position} of {count}:") for text in page.texts)]
+        sheets = [page for page in pages if page.notes().startswith(f"Stone {position} of {count}:")]
         edges = name_edges(tape(sheets))
         for sheet in sheets:
             check_labels(sheet, edges, size, 0.05 + TOLERANCE)
-            assert sum(abs(line - (101.6 if unit_name == "inch" else 100)) < 0.001 for line in sheet.lines) == 2
+            lines = [abs(stroke.corners()[1] - stroke.corners()[0]) for stroke in sheet.strokes if not stroke.is_closed]
+            assert sum(abs(line - (101.6 if unit_name == "inch" else 100)) < 0.001 for line in lines) == 2
 
         outer, inner = edges["left joint"]
         turn = outward / unit(outer - inner)
