@@ -1,6 +1,6 @@
 #!/usr/bin/env python3
-"""Does what the mason does, with nothing but the PDF: tapes each stone's sheets together by their
-diamonds, measures the outline, lays the stones joint by joint, and measures the opening.
+"""Does what the mason does, with nothing but the PDF: trims each stone's sheets and tapes them
+together, measures the outline, lays the stones joint by joint, and measures the opening.
 
 Points are complex numbers, in millimeters on the paper."""
 import cmath
@@ -12,6 +12,7 @@ import subprocess
 from pdf_reader import read_pages
 
 TOLERANCE = 0.02
+UNITS = {"mm": ("mm", 1), "cm": ("cm", 10), "inch": ("in", 25.4)}
 
 # The standard sizes, upright. ISO 216 gives them in millimeters, and ANSI in inches.
 PAPERS = {
@@ -38,6 +39,14 @@ def unit(vector):
     return vector / abs(vector)
 
 
+def length_in(text, pattern, unit_name):
+    """Reads the length that's at the {} in a pattern, in millimeters. It has to be in this unit."""
+    symbol, size = UNITS[unit_name]
+    found = re.search(pattern.format(rf"([\d.]+) {symbol}\b"), text, re.M)
+    assert found, f"no {pattern!r} in {symbol}, in {text!r}"
+    return float(found[1]) * size
+
+
 def check_paper(page, paper):
     """The page is the size of the paper, and a printer can reach all that's on it."""
     near(page.size, PAPERS[paper], "the page's size", 0.001)
@@ -58,30 +67,69 @@ def diamonds_on(sheet):
     return [sum(shape.corners()) / 4 for shape in shapes if not shape.is_heavy]
 
 
+def frame_of(sheet):
+    """Returns the frame's corners, counterclockwise from the bottom left. The mason trims along the
+    frame, so it has to be just where the drawing stops."""
+    [frame] = [stroke.corners() for stroke in sheet.strokes if stroke.is_closed and not stroke.is_clipped]
+    low, high = sheet.window
+    window = [low, complex(high.real, low.imag), high, complex(low.real, high.imag)]
+    for corner, expected in zip(frame, window, strict=True):
+        near(corner, expected, "the frame's corner")
+    return frame
+
+
+def join(sheet, trimmed_edge, neighbor, toward):
+    """Lays a trimmed edge on the neighbor's dashed line that's farthest `toward` this sheet, and
+    returns how far that moves the sheet's points."""
+    dashed = [stroke.corners() for stroke in neighbor.strokes if stroke.is_dashed]
+    seam = max(dashed, key=lambda ends: min((end / toward).real for end in ends))
+    shift = (sum(seam) - sum(trimmed_edge)) / 2
+    for end in trimmed_edge:
+        near(min(abs(end + shift - other) for other in seam), 0, "a trimmed edge's distance from its dashed line")
+
+    ours = [diamond for diamond in diamonds_on(sheet) if abs(((diamond - trimmed_edge[0]) / toward).real) < TOLERANCE]
+    assert len(ours) == 2 and abs(ours[0] - ours[1]) > 100, "a seam has two diamonds, well apart"
+    for diamond in ours:
+        near(min(abs(diamond + shift - theirs) for theirs in diamonds_on(neighbor)), 0, "a diamond's mismatch")
+        assert neighbor.shows(diamond + shift + toward * 5), "there's no overlap to tape"
+    return shift
+
+
 def tape(sheets):
     """Returns the outline, having checked that the sheets agree on it and show all of it."""
     outline = outline_on(sheets[0])
-    shifts = {}
+    taped = {}
     for sheet in sheets:
-        found = re.search(r"row (\d+) of \d+, column (\d+)", sheet.notes())
-        row, column = map(int, found.groups()) if found else (1, 1)
-        shift = 0
-        if (row, column) != (1, 1):
-            neighbor, neighbor_shift = shifts[(row, column - 1) if column > 1 else (row - 1, 1)]
-            along = 1 if column > 1 else -1j
-            by_place = lambda point: (round((point / along).real, 2), (point * 1j / along).real)
-            ours = sorted(diamonds_on(sheet), key=by_place)[:2]
-            theirs = sorted(diamonds_on(neighbor), key=by_place)[-2:]
-            near(ours[1] - ours[0], theirs[1] - theirs[0], "the diamonds' spacing")
-            shift = neighbor_shift + theirs[0] - ours[0]
-        shifts[row, column] = (sheet, shift)
-        for segment, first in zip(outline_on(sheet), outline, strict=True):
-            near(segment[0] + shift, first[0], "the outline across a seam")
+        found = re.search(r"row (\d+) of (\d+), column (\d+) of (\d+)", sheet.notes())
+        row, rows, column, columns = map(int, found.groups()) if found else (1, 1, 1, 1)
+        assert len(sheets) == rows * columns and divmod(len(taped), columns) == (row - 1, column - 1)
+
+        bottom_left, _, top_right, top_left = frame_of(sheet)
+        seams = [((row, column - 1), [top_left, bottom_left], 1), ((row - 1, column), [top_left, top_right], -1j)]
+        shifts = []
+        for place, trimmed_edge, toward in seams:
+            if place in taped:
+                neighbor, neighbor_shift = taped[place]
+                shifts.append(neighbor_shift + join(sheet, trimmed_edge, neighbor, toward))
+        for shift in shifts or [0]:
+            taped[row, column] = (sheet, shift)
+            for segment, first in zip(outline_on(sheet), outline, strict=True):
+                near(segment[0] + shift, first[0], "the outline across a seam")
 
     for segment in outline:
         for point in segment:
-            assert any(sheet.shows(point - shift) for sheet, shift in shifts.values()), "a gap"
+            assert any(sheet.shows(point - shift) for sheet, shift in taped.values()), "a gap"
     return outline
+
+
+def check_rulers(sheet, unit_name):
+    """There's a ruler each way, as long as the caption says."""
+    stated = length_in(sheet.notes(), "Print at 100%: each ruler is {}$", unit_name)
+    near(stated, 101.6 if unit_name == "inch" else 100, "the rulers' caption", 1e-9)
+    lines = [stroke.corners() for stroke in sheet.strokes if not stroke.is_closed and not stroke.is_clipped]
+    across, up = [end - start for start, end in lines if abs(end - start) > 5]
+    near(across, stated, "the level ruler", 0.001)
+    near(up, stated * 1j, "the upright ruler", 0.001)
 
 
 def name_edges(outline):
@@ -119,7 +167,7 @@ def check(shape, span, rise, depth, count, mortar, unit_name="mm", paper="a4"):
     command = f"{shape} {options} --unit {unit_name} --paper {paper}"
     print(command)
     subprocess.run([os.environ["PROGRAM"], *command.split()], check=True, stdout=subprocess.DEVNULL)
-    size = {"mm": 1, "cm": 10, "inch": 25.4}[unit_name]
+    _, size = UNITS[unit_name]
     span, rise, depth, mortar = (length * size for length in (span, rise, depth, mortar))
     pages = list(read_pages("arch.pdf"))
     for page in pages:
@@ -141,8 +189,7 @@ def check(shape, span, rise, depth, count, mortar, unit_name="mm", paper="a4"):
         edges = name_edges(tape(sheets))
         for sheet in sheets:
             check_labels(sheet, edges, size, 0.05 + TOLERANCE)
-            lines = [abs(stroke.corners()[1] - stroke.corners()[0]) for stroke in sheet.strokes if not stroke.is_closed]
-            assert sum(abs(line - (101.6 if unit_name == "inch" else 100)) < 0.001 for line in lines) == 2
+            check_rulers(sheet, unit_name)
 
         outer, inner = edges["left joint"]
         turn = outward / unit(outer - inner)
