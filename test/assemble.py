@@ -12,6 +12,7 @@ import subprocess
 from pdf_reader import read_pages
 
 TOLERANCE = 0.02
+ROUNDED = 0.05 + TOLERANCE  # For a label, which shows tenths of a millimeter.
 UNITS = {"mm": ("mm", 1), "cm": ("cm", 10), "inch": ("in", 25.4)}
 
 # The standard sizes, upright. ISO 216 gives them in millimeters, and ANSI in inches.
@@ -155,11 +156,53 @@ def name_edges(outline):
     return dict(zip(names, edges[start:]))
 
 
-def check_labels(sheet, edges, size, precision):
+def check_lengths(text, edges, unit_name):
+    """Each edge has a line that gives its length, and an arc's also gives its chord."""
     for name, edge in edges.items():
-        found = re.search(rf"^{name} ([\d.]+) \w+" + (r", chord ([\d.]+)" if "arc" in name else ""), sheet.notes(), re.M)
-        near(float(found[1]) * size, sum(abs(b - a) for a, b in zip(edge, edge[1:])), name, precision)
-        near(float(found.groups()[-1]) * size, abs(edge[-1] - edge[0]), f"the chord of {name}", precision)
+        length = sum(abs(b - a) for a, b in zip(edge, edge[1:]))
+        near(length_in(text, f"^ *{name} {{}}", unit_name), length, name, ROUNDED)
+        if "arc" in name:
+            chord = length_in(text, f"^ *{name} .*, chord {{}}$", unit_name)
+            near(chord, abs(edge[-1] - edge[0]), f"the chord of {name}", ROUNDED)
+
+
+def title_of(position, count):
+    side, height = ("left", position) if 2 * position <= count else ("right", count + 1 - position)
+    place = f"{side} springer" if height == 1 else f"{side} side, no. {height} up"
+    return [f"Stone {position} of {count}", "keystone" if 2 * position == count + 1 else place]
+
+
+def is_inside(point, border):
+    turning = sum(cmath.phase((b - point) / (a - point)) for a, b in zip(border, border[1:] + border[:1]))
+    return abs(turning) > math.pi
+
+
+def check_cut_out(sheets, edges, title, unit_name):
+    """Once the template is cut out, it still has its position, and each length beside its edge."""
+    labels = [text for text in sheets[0].texts if text.is_clipped]
+    border = [point for edge in edges.values() for point in edge]
+    for label in labels:
+        assert all(is_inside(corner, border) for corner in label.points()), f"{label.words} is cut off"
+        assert abs(label.forward) > 2 - TOLERANCE, f"{label.words} is too small to read"
+    assert [label.words for label in labels[:2]] == title, "the template has no position"
+    check_lengths("\n".join(label.words for label in labels).replace("\nchord", ", chord"), edges, unit_name)
+
+    def distance(label, edge):
+        middle = (edge[(len(edge) - 1) // 2] + edge[len(edge) // 2]) / 2
+        return abs(sum(label.points()) / 4 - middle)
+
+    for label in labels[2:]:
+        nearest = min(edges, key=lambda name: distance(label, edges[name]))
+        assert label.words.startswith((nearest, "chord")), f"{label.words} is beside the {nearest}"
+
+    # A label may cross a seam, so every sheet draws them all, in the same place on the stone.
+    def on_stone(sheet, text):
+        return text.start - outline_on(sheet)[0][0]
+
+    for sheet in sheets:
+        for ours, first in zip([text for text in sheet.texts if text.is_clipped], labels, strict=True):
+            assert ours.words == first.words
+            near(on_stone(sheet, ours), on_stone(sheets[0], first), "a label across a seam")
 
 
 def check(shape, span, rise, depth, count, mortar, unit_name="mm", paper="a4"):
@@ -187,8 +230,11 @@ def check(shape, span, rise, depth, count, mortar, unit_name="mm", paper="a4"):
     for position in range(1, count + 1):
         sheets = [page for page in pages if page.notes().startswith(f"Stone {position} of {count}:")]
         edges = name_edges(tape(sheets))
+        title = title_of(position, count)
+        check_cut_out(sheets, edges, title, unit_name)
         for sheet in sheets:
-            check_labels(sheet, edges, size, 0.05 + TOLERANCE)
+            assert sheet.notes().startswith(": ".join(title) + "\n")
+            check_lengths(sheet.notes(), edges, unit_name)
             check_rulers(sheet, unit_name)
 
         outer, inner = edges["left joint"]
