@@ -1,6 +1,7 @@
 #!/usr/bin/env python3
 """Does what the mason does, with nothing but the PDF: trims each stone's sheets and tapes them
-together, measures the outline, lays the stones joint by joint, and measures the opening.
+together, measures the outline, sets the supports as page 1 says, lays the stones joint by joint, and
+measures the opening.
 
 Points are complex numbers, in millimeters on the paper."""
 import cmath
@@ -205,35 +206,83 @@ def check_cut_out(sheets, edges, title, unit_name):
             near(on_stone(sheet, ours), on_stone(sheets[0], first), "a label across a seam")
 
 
+def check_centers(notes, shape, radius, depth, left_center, unit_name):
+    near(length_in(notes, "^Radius: {} inner", unit_name), radius, "the inner radius", ROUNDED)
+    near(length_in(notes, "^Radius: .*, {} outer$", unit_name), radius + depth, "the outer radius", ROUNDED)
+    if shape == "pointed":
+        stated = length_in(notes, "^Centers: on the springing line, each {} past the middle of the span$", unit_name)
+    elif shape == "segmental":
+        stated = -1j * length_in(notes, "^Center: {} below the middle of the span$", unit_name)
+    else:
+        assert "\nCenter: the middle of the span, on the springing line\n" in notes
+        stated = 0
+    near(stated, left_center, "the center", ROUNDED)
+
+
+def read_set_back(notes, outward, unit_name):
+    """How far page 1 puts a support behind the radius through the span's end. The slope that it
+    gives has to be that radius's."""
+    sloping = re.search(r"^Supports: ([\d.]+) degrees from level, ", notes, re.M)
+    near(float(sloping[1]) if sloping else 0, math.degrees(math.asin(outward.imag)), "the supports' slope", 0.005)
+    if sloping:
+        return length_in(notes, "^Supports: .*, {} back from the radius through the span's end$", unit_name)
+    return length_in(notes, "^Supports: level, {} below the springing line$", unit_name)
+
+
+def read_cutting_list(notes, pages):
+    """Returns the lines that the list has for each stone, having checked where it says to find them."""
+    listed = []
+    entry = r"^Stones? (\d+)(?: to (\d+), all alike)? \(pages? (\d+)(?: to (\d+))?\)((?:\n  .*)+)"
+    for first, last, first_page, last_page, lines in re.findall(entry, notes, re.M):
+        positions = range(int(first), int(last or first) + 1)
+        numbers = [number for number, page in enumerate(pages[1:], 2) if int(page.notes().split()[1]) in positions]
+        assert numbers == list(range(int(first_page), int(last_page or first_page) + 1))
+        assert positions[0] == len(listed) + 1
+        listed += [lines] * len(positions)
+    return listed
+
+
 def check(shape, span, rise, depth, count, mortar, unit_name="mm", paper="a4"):
     options = f"--span {span} --rise {rise} --depth {depth} --stones {count} --mortar {mortar}"
     command = f"{shape} {options} --unit {unit_name} --paper {paper}"
     print(command)
-    subprocess.run([os.environ["PROGRAM"], *command.split()], check=True, stdout=subprocess.DEVNULL)
-    _, size = UNITS[unit_name]
+    printed = subprocess.check_output([os.environ["PROGRAM"], *command.split()], text=True)
+    symbol, size = UNITS[unit_name]
+    arch_name = f"{shape} arch, span {span} {symbol}, rise {rise} {symbol}"
+    ring_name = f"{count} stone{'s' * (count > 1)}, depth {depth} {symbol}, mortar {mortar} {symbol}"
     span, rise, depth, mortar = (length * size for length in (span, rise, depth, mortar))
     pages = list(read_pages("arch.pdf"))
     for page in pages:
         check_paper(page, paper)
+    notes = pages[0].notes()
+    *listing, receipt = filter(None, printed.splitlines())
+    assert listing[:2] == [f"A {arch_name}", ring_name] and "\n".join(listing) in notes
+    assert receipt == f"Wrote {len(pages)} pages to arch.pdf. Print on {paper} paper at 100%."
+    cutting_list = read_cutting_list(notes, pages)
+    assert len(cutting_list) == count
 
     radius = span / 4 + rise**2 / span if shape == "pointed" else span**2 / (8 * rise) + rise / 2
     left_center = complex(radius - span / 2, 0) if shape == "pointed" else complex(0, rise - radius)
+    check_centers(notes, shape, radius, depth, left_center, unit_name)
 
     def center_for(point):
         return left_center if point.real < 0 else -left_center.conjugate()
 
-    # Where the next stone's left face goes: its inner corner, and its direction outward. Only the
-    # first is worked out. Each of the others is one joint's thickness from the stone before it.
+    # Where the next stone's left face goes: its inner corner, and its direction outward. The first
+    # is one joint's thickness from the support, which is where page 1 says, and its corner is on the
+    # curve. Each of the others is one joint's thickness from the stone before it.
     outward = unit(-span / 2 - left_center)
-    corner = first_corner = left_center + outward * complex(math.sqrt(radius**2 - mortar**2 / 4), -mortar / 2)
+    lift = mortar - read_set_back(notes, outward, unit_name)
+    corner = first_corner = left_center + outward * complex(math.sqrt(radius**2 - lift**2), -lift)
     first_outward = outward
     for position in range(1, count + 1):
         sheets = [page for page in pages if page.notes().startswith(f"Stone {position} of {count}:")]
         edges = name_edges(tape(sheets))
+        check_lengths(cutting_list[position - 1], edges, unit_name)
         title = title_of(position, count)
         check_cut_out(sheets, edges, title, unit_name)
         for sheet in sheets:
-            assert sheet.notes().startswith(": ".join(title) + "\n")
+            assert sheet.notes().startswith(f"{': '.join(title)}\n{arch_name}, {ring_name}\n")
             check_lengths(sheet.notes(), edges, unit_name)
             check_rulers(sheet, unit_name)
 
@@ -264,6 +313,9 @@ for stones in (1, 2, 3, 8, 9):
     check("pointed", 1200, 1000, 250, stones, 10)
 check("semicircular", 90.5, 45.25, 21.5, 21, 0, "cm", "a1")
 check("segmental", 72, 12, 10, 13, 0.375, "inch", "letter")
+check("semicircular", 36, 18, 8, 7, 0.375, "inch", "letter")
+check("segmental", 150, 40, 20, 6, 1.2, "cm", "a3")
+check("pointed", 90, 70, 18, 7, 0.8, "cm", "tabloid")
 check("segmental", 1000, 25, 200, 7, 3, paper="a2")
 check("pointed", 24, 48, 8, 12, 1.5, "inch", "tabloid")
 check("pointed", 6000, 3100, 600, 31, 15, paper="a0")
