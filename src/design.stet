@@ -23,6 +23,14 @@ pub fn Opening.of(shape: Shape, span: Length, rise: Length?, unit: Unit) -> Open
     (_, none) => false
   }
 
+  // It's the opening that was asked for.
+  claim if succeeds {
+    result.shape == shape and identical(result.span, unit.to_millimeters(span)) and match rise {
+      some(height) => identical(result.rise, unit.to_millimeters(height))
+      none => identical(result.rise, result.span / 2.0)
+    }
+  }
+
   width = unit.to_millimeters(span)
   height = rise else {
     if shape != :semicircular { fail ShapeProblem.no_rise }

@@ -13,7 +13,20 @@ pub type Exact = Decimal(6)
 pub type Length = Exact where 0 < it <= 1_000_000, "has to be more than 0 and at most 1000000"
 pub type Thickness = Exact where 0 <= it <= 1_000_000, "has to be from 0 to 1000000"
 
-pub fn Unit.to_millimeters(self, number: Exact) -> F64 { F64(number) * @size }
+pub fn Unit.to_millimeters(self, number: Exact) -> F64 {
+  // A centimeter is 10 mm and an inch is 25.4, whatever the table says.
+  claim if 0 <= number <= 1_000_000 {
+    millimeters = F64(number.units) * match self {
+      :mm => 1e-6
+      :cm => 10e-6
+      :inch => 25.4e-6
+    }
+
+    (result - millimeters).abs() <= 1e-14 * millimeters
+  }
+
+  F64(number) * @size
+}
 
 // Shows a length that was worked out, as finely as anyone can cut stone.
 pub fn Unit.rounded(self, millimeters: F64) -> Text {
