@@ -13,9 +13,26 @@ pub const max_sheets = 50_000
 
 pub data TooManySheets { needed: Int }
 
-pub type Booklet { design: Design, paper: Paper, stones: List<Stone>, templates: List<Template> }
+pub type Booklet {
+  pub readonly design: Design,
+  pub readonly paper: Paper,
+  pub readonly stones: List<Stone>,
+  templates: List<Template>,
+}
+  // Each stone has its own template, laid out for this paper.
+  claim @templates.size == @stones.size
+  claim every index, stone in @stones { identical(@templates[index], Template.of(stone, @paper)) }
 
 pub fn Booklet.of(design: Design, take stones: List<Stone>, paper: Paper) -> Booklet {
+  claim if succeeds {
+    identical(result.design, design)
+      and identical(result.stones, old stones)
+      and result.paper == paper
+  }
+
+  // Only an arch that's over the limit is refused.
+  claim fails == ((old stones).sum(stone => Template.of(stone, paper).grid.sheet_count()) > 50_000)
+
   templates = stones.map(stone => Template.of(stone, paper))
   needed = templates.sum(template => template.grid.sheet_count())
   if needed > max_sheets { fail TooManySheets { needed } }

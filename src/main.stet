@@ -35,7 +35,32 @@ Options is cli.Cli {
 
 fn refuse(reason: Str) -> u8 { io.report(1, "archstone: {system.unquoted_line(reason)}") }
 
+// Whether this is the arch on the command line.
+spec fn is_asked_for(design: Design, options: Options) -> Bool {
+  unit = options.unit
+  (Opening.of(options.shape, options.span, options.rise, unit) returns opening)
+    and identical(design.opening, opening)
+    and identical(design.depth, unit.to_millimeters(options.depth))
+    and identical(design.mortar, unit.to_millimeters(options.mortar))
+    and design.stone_count == options.stones
+    and design.unit == unit
+}
+
 fn main() -> u8 {
+  // What's saved is the PDF of the stones of the arch that was asked for, on the paper asked for.
+  claim before io.save(_, contents, _) {
+    any cli.read<Options>(_, _, _, _, _) returned options {
+      any Booklet.pdf(booklet) returned file {
+        contents == file.bytes
+          and is_asked_for(booklet.design, options)
+          and booklet.paper == options.paper
+          and any ring.cut_stones(design) returned stones {
+            identical(design, booklet.design) and identical(stones, booklet.stones)
+          }
+      }
+    }
+  }
+
   // Nothing is written for an arch that's refused, and success means that the PDF was saved.
   claim before io.save(_, _, _) {
     (Opening.of returned _) and (ring.cut_stones returned _) and (Booklet.of returned _)
@@ -45,6 +70,11 @@ fn main() -> u8 {
   claim if refuse called { result == 1 and io.save never called }
   claim if result == 0 {
     after cli.read(_, _, _, _, _) returned _ { io.save returned _ }
+  }
+
+  // An arch only goes unsaved for its shape, a lost stone or the limit on sheets.
+  claim after cli.read(_, _, _, _, _) returned _ {
+    (io.save called) or (Opening.of failed _) or (ring.cut_stones failed _) or (Booklet.of failed _)
   }
 
   options = cli.read<Options>("archstone") catch e { return cli.report(e) }
