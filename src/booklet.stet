@@ -31,14 +31,28 @@ pub fn Booklet.of(design: Design, take stones: List<Stone>, paper: Paper) -> Boo
   }
 
   // Only an arch that's over the limit is refused.
-  claim fails == ((old stones).sum(stone => Template.of(stone, paper).grid.sheet_count()) > 50_000)
+  claim fails == ((old stones).sum(stone => sheets_for(stone, paper)) > 50_000)
 
-  templates = stones.map(stone => Template.of(stone, paper))
-  needed = templates.sum(template => template.grid.sheet_count())
+  var templates = List<Template>(), needed = 0
+  for done, stone in stones {
+    invariant templates.size == done
+    invariant every index in 0..done {
+      identical(templates[index], Template.of(stones[index], paper))
+    }
+
+    invariant needed == stones[..done].sum(each => sheets_for(each, paper))
+
+    template = Template.of(stone, paper)
+    needed += template.grid.sheet_count()
+    templates.push(template)
+  }
+
   if needed > max_sheets { fail TooManySheets { needed } }
 
   Booklet { design, paper, stones, templates }
 }
+
+fn sheets_for(stone: Stone, paper: Paper) -> Int { Template.of(stone, paper).grid.sheet_count() }
 
 // The number of a stone's last page. The overview is page 1, and counts as position 0.
 fn Booklet.last_page(self, position: Int) -> Int {

@@ -1,4 +1,6 @@
 // Paper sizes, and how a drawing is split across sheets. Lengths are in millimeters.
+part proofs/paper
+
 import ./plane { Point, Rectangle, point }
 
 // Every sheet is upright, so that a printer has no reason to turn or shrink one.
@@ -55,17 +57,49 @@ pub proof fn sheets_leave_no_gap(strip: Strip, index: Int) {
   claim strip.start(index + 1) + overlap == strip.start(index) + strip.window
 }
 
-pub data Grid { columns: Strip, rows: Strip }
-
-pub fn Grid.covering(size: Point, paper: Paper) -> Grid {
-  window = paper.window().size()
-  Grid {
-    columns: Strip.covering(rounded_up(size.x), rounded_up(window.x)),
-    rows: Strip.covering(rounded_up(size.y), rounded_up(window.y)),
-  }
+// A float holds every whole number up to here exactly.
+spec fn Strip.is_exact(self) -> Bool {
+  @count >= 1 and @window > overlap and @count * (@window - overlap) + overlap <= 1 << 50
 }
 
-fn rounded_up(length: F64) -> Int { length.ceil().to_int() else panic("a length is limited") }
+pub type Grid { pub readonly columns: Strip, pub readonly rows: Strip }
+  claim @columns.is_exact() and @rows.is_exact()
+
+// The tallest stone that the limits on lengths allow is about 4e13 mm.
+pub fn Grid.covering(size: Point, paper: Paper) -> Grid {
+  require 0.0 < size.x <= 1e15, 0.0 < size.y <= 1e15
+
+  // The grid is as large as the drawing, and each of its parts fills the paper's window.
+  claim result.size().x >= size.x and result.size().y >= size.y
+  claim point(F64(result.columns.window), F64(result.rows.window)) == paper.window().size()
+
+  window = paper.window().size()
+  proof window_is_whole(paper)
+  Grid { columns: strip_over(size.x, window.x), rows: strip_over(size.y, window.y) }
+}
+
+fn strip_over(length: F64, window: F64) -> Strip {
+  require 0.0 < length <= 1e15, 0.0 < window <= 1e6
+
+  claim result.is_exact() and result.window == rounded_up(window)
+  claim F64(result.length()) >= length
+
+  strip = Strip.covering(rounded_up(length), rounded_up(window))
+  prove rounded_up(window) <= 1_000_001
+  prove strip.is_exact()
+  proof keeps_order(rounded_up(length), strip.length())
+  strip
+}
+
+fn rounded_up(length: F64) -> Int {
+  claim if 0.0 <= length <= 1e15 {
+    0 <= result <= 1_000_000_000_000_010 and F64(result) >= length
+  }
+
+  claim if 0.0 <= length <= 1e6 { result <= 1_000_001 }
+
+  length.ceil().to_int() else panic("a length is limited")
+}
 
 pub fn Grid.sheet_count(self) -> Int { @columns.count * @rows.count }
 
@@ -73,10 +107,38 @@ pub fn Grid.size(self) -> Point { point(F64(@columns.length()), F64(@rows.length
 
 // The part of the grid that one sheet shows. Rows count from the top, though y runs up.
 pub fn Grid.part(self, row: Int, column: Int) -> Rectangle {
+  require 0 <= row < @rows.count, 0 <= column < @columns.count
+
+  // It's the window's size, so nothing is scaled or cut off to fit.
+  claim result.size() == point(F64(@columns.window), F64(@rows.window))
+
   left = @columns.start(column)
   top = @rows.length() - @rows.start(row)
+  prove 0 <= left and left + @columns.window <= 1 << 50
+  prove 0 <= top - @rows.window and top <= 1 << 50
+  proof subtracts_exactly(left, left + @columns.window)
+  proof subtracts_exactly(top - @rows.window, top)
   Rectangle {
     low: point(F64(left), F64(top - @rows.window)),
     high: point(F64(left + @columns.window), F64(top)),
   }
+}
+
+spec fn shows(part: Rectangle, place: Point) -> Bool {
+  part.low.x <= place.x <= part.high.x and part.low.y <= place.y <= part.high.y
+}
+
+// Nothing is lost between sheets.
+pub proof fn every_point_is_on_a_sheet(grid: Grid, place: Point) {
+  require 0.0 <= place.x <= grid.size().x, 0.0 <= place.y <= grid.size().y
+
+  claim any row in 0..grid.rows.count {
+    any column in 0..grid.columns.count { shows(grid.part(row, column), place) }
+  }
+
+  column = grid.columns.last_from(place.x, grid.columns.count - 1)
+  row = grid.rows.count - 1 - grid.rows.last_from(place.y, grid.rows.count - 1)
+  prove grid.rows.length() - grid.rows.start(row)
+    == grid.rows.start(grid.rows.count - 1 - row) + grid.rows.window
+  prove shows(grid.part(row, column), place)
 }

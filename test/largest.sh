@@ -30,5 +30,6 @@ draws semicircular --span 0.1 --depth 0.1 --stones 1 --mortar 0
 
 # A very steep arch's outer point is far above its crown, so this keystone is 14 km tall.
 refuses sheets pointed --span 0.000001 --rise 1000 --depth 100 --stones 9 --mortar 0
+refuses sheets pointed --span 0.000001 --rise 1000000 --depth 1000000 --stones 2 --mortar 0 --unit inch
 refuses sheets pointed --span 1000000 --rise 1000000 --depth 1000000 --stones 10000 --mortar 0 --unit inch
 refuses swallow pointed --span 1000000 --rise 1000000 --depth 1 --stones 10000 --mortar 1000000 --unit inch
