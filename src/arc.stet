@@ -4,6 +4,8 @@
 //
 // Points are measured from the springing and not from the center, so that they stay accurate when
 // the radius is huge.
+part proofs/arc
+
 import ./design { Opening }
 import ./plane { Point, point }
 
@@ -17,6 +19,19 @@ pub type Arc {
 // A round arch's center is straight below the crown, and a pointed arch's is on the springing line.
 // So one is the other turned on its side, with the half span and the rise swapped.
 pub fn Arc.of(opening: Opening) -> Arc {
+  // The curve runs through the end of the span and through the crown.
+  claim result.springing == point(opening.span / 2.0, 0.0)
+  claim result.radius > 0.0
+  claim passes_through(result.center(), result.radius, point(opening.span / 2.0, 0.0))
+  claim passes_through(result.center(), result.radius, point(0.0, opening.rise))
+
+  // A pointed arch's center is on the springing line. A round arch's halves share one center.
+  claim if opening.shape == :pointed {
+    result.center().y == 0.0
+  } else {
+    result.center().x.abs() <= 1e-14 * opening.span
+  }
+
   half_span = opening.span / 2.0
   is_pointed = opening.shape == :pointed
   (half_chord, height) = if is_pointed {
@@ -26,12 +41,20 @@ pub fn Arc.of(opening: Opening) -> Arc {
   }
 
   radius = radius_of_segment(half_chord, height)
-  Arc {
-    springing: point(half_span, 0.0),
-    outward: if is_pointed { point(1.0, 0.0) } else { point(half_span, radius - height) / radius },
-    radius,
-    sweep: 2.0 * height.atan2(half_chord),
+  outward = if is_pointed { point(1.0, 0.0) } else { point(half_span, radius - height) / radius }
+  proof if is_pointed {
+    pointed_circle(half_chord, height, radius)
+  } else {
+    round_circle(half_chord, height, radius)
   }
+
+  Arc { springing: point(half_span, 0.0), outward, radius, sweep: 2.0 * height.atan2(half_chord) }
+}
+
+// Whether a point is one radius from the center, but for rounding.
+spec fn passes_through(center: Point, radius: F64, place: Point) -> Bool {
+  square = radius * radius
+  ((place - center).length_squared() - square).abs() <= 1e-12 * square
 }
 
 // The radius of a circle that stands `height` above the middle of a chord.
@@ -40,6 +63,11 @@ fn radius_of_segment(half_chord: F64, height: F64) -> F64 {
   claim if 1e-7 <= half_chord <= 1e8 and 1e-7 <= height <= 1e8 {
     (half_chord * half_chord + (result - height) * (result - height) - result * result).abs()
       <= 1e-13 * result * result
+  }
+
+  // The segment fits in its circle.
+  claim if 1e-7 <= half_chord <= 1e8 and 1e-7 <= height <= 1e8 {
+    1e-8 <= result <= 1e24 and half_chord <= 1.01 * result and height <= 2.01 * result
   }
 
   (half_chord * half_chord + height * height) / (2.0 * height)

@@ -5,6 +5,7 @@ pub type Shape = semicircular | segmental | pointed
 
 // The hole that the arch stands over, in millimeters.
 pub type Opening { pub readonly shape: Shape, pub readonly span: F64, pub readonly rise: F64 }
+  claim 4e-7 <= @span <= 3e7 and 4e-7 <= @rise <= 3e7
 
 pub type StoneCount = Int where 1 <= it <= 10_000, "has to be from 1 to 10000"
 
