@@ -5,6 +5,7 @@ import ./paper { Paper }
 import ./pdf { Document }
 import ./sheets
 import ./stone { Stone }
+import ./survey
 import ./template { Template }
 import ./wording
 
@@ -19,6 +20,9 @@ pub type Booklet {
   pub readonly stones: List<Stone>,
   templates: List<Template>,
 }
+  // The stones give the span and rise, with even joints that point at their centers.
+  claim survey.is_true_to(@design, @stones)
+
   // Each stone has its own template, laid out for this paper.
   claim @templates.size == @stones.size
   claim every index, stone in @stones { identical(@templates[index], Template.of(stone, @paper)) }
@@ -48,6 +52,7 @@ pub fn Booklet.of(design: Design, take stones: List<Stone>, paper: Paper) -> Boo
   }
 
   if needed > max_sheets { fail TooManySheets { needed } }
+  if not survey.is_true_to(design, stones) { panic("the stones were cut to the design") }
 
   Booklet { design, paper, stones, templates }
 }

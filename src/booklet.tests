@@ -1,7 +1,7 @@
 import ./design { Opening, Shape }
 import ./ring
 import ./samples { arch }
-import ./units { Exact, Unit }
+import ./units { Exact, Length, Unit }
 
 test "the notes send the mason to the right pages" {
   design = arch(:pointed, 1200, 1000, 250, 9, 10)
@@ -54,5 +54,44 @@ test "an arch of any proportions is drawn or refused, without a crash" (
     if booklet.page_count() <= 100 {
       expect booklet.pdf().count("/Type /Page ") == booklet.page_count()
     }
+  }
+}
+
+// The survey panics if it finds a fault, so rounding mustn't look like one. It's worst where the
+// arch is huge or almost a semicircle, and the mortar is as thick as it can be.
+test "an arch on the edge of being refused passes its survey" (
+  half_span: AnyNumber,
+  difference: AnyNumber,
+  depth: AnyNumber,
+  stone_count: FewStones,
+  unit: Unit,
+) {
+  half = min(half_span.value(), 500_000)
+  for shape in Shape.all {
+    height = match shape {
+      :semicircular => half
+      :segmental => half - difference.value()
+      :pointed => half + difference.value()
+    }
+
+    rise = Length.of(height) else continue
+    opening = Opening.of(shape, half * 2, rise, unit)
+    var design = Design {
+      opening,
+      depth: unit.to_millimeters(depth.value()),
+      stone_count,
+      mortar: 0.0,
+      unit,
+    }
+
+    var stones = ring.cut_stones(design) catch _ { continue }
+    for halvings in 0..50 {
+      thicker = Design { ..design, mortar: design.mortar + opening.span / 2.0.powi(halvings) }
+      stones = ring.cut_stones(thicker) catch _ { continue }
+      design = thicker
+    }
+
+    booklet = Booklet.of(design, stones, :a0) catch _ { continue }
+    expect booklet.stones.size == stone_count
   }
 }

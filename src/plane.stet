@@ -35,6 +35,8 @@ pub fn Curve.direction_at(self, fraction: F64) -> Point {
   turned((@to - @from) / @chord(), @sweep * (fraction - 0.5))
 }
 
+pub fn Curve.backward(self) -> Curve { Curve { from: @to, to: @from, sweep: -@sweep } }
+
 // The reflection in the y axis. It runs backward, so an outline stays counterclockwise.
 pub fn Curve.mirrored(self) -> Curve {
   Curve { from: point(-@to.x, @to.y), to: point(-@from.x, @from.y), sweep: @sweep }

@@ -34,7 +34,7 @@ pub fn Stone.of(take edges: List<Edge>) -> Stone? {
 
 pub fn Stone.outline(self) -> List<Curve> { @edges.map(edge => edge.curve) }
 
-fn Stone.curve_on(self, side: Side) -> Curve {
+pub fn Stone.curve_on(self, side: Side) -> Curve {
   (@edges.first_where(edge => edge.side == side) else panic("the stone has that side")).curve
 }
 
