@@ -5,6 +5,7 @@ measures the opening.
 
 Points are complex numbers, in millimeters on the paper."""
 import cmath
+import itertools
 import math
 import os
 import re
@@ -27,6 +28,9 @@ PAPERS = {
     "tabloid": (11 + 17j) * 25.4,
 }
 UNPRINTABLE = 25.4 / 4  # An office printer can't reach this close to the paper's edge.
+
+# What `tape` does.
+JOINING_HELP = "Trim the frame's top and left, then lay it on its neighbors' dashed lines so the diamonds match."
 
 
 def near(a, b, what, tolerance=TOLERANCE):
@@ -58,6 +62,15 @@ def check_paper(page, paper):
         assert min(point.real, point.imag, rest.real, rest.imag) >= UNPRINTABLE, f"{point} is off the page"
 
 
+def check_legible(page):
+    """The notes, which are all level, don't run into each other or into the drawing's window."""
+    boxes = [(text.points()[0], text.points()[2], text.words) for text in page.texts if not text.is_clipped]
+    boxes += [(*page.window, "the drawing")] if page.window else []
+    for (low, high, one), (other_low, other_high, other) in itertools.combinations(boxes, 2):
+        gaps = (low - other_high, other_low - high)
+        assert any(gap.real >= 0 or gap.imag >= 0 for gap in gaps), f"{one!r} runs into {other!r}"
+
+
 def outline_on(sheet):
     [cutting_line] = [stroke for stroke in sheet.strokes if stroke.is_heavy]
     assert cutting_line.is_closed and cutting_line.is_clipped
@@ -66,7 +79,9 @@ def outline_on(sheet):
 
 def diamonds_on(sheet):
     shapes = [stroke for stroke in sheet.strokes if stroke.is_closed and stroke.is_clipped]
-    return [sum(shape.corners()) / 4 for shape in shapes if not shape.is_heavy]
+    diamonds = [shape.corners() for shape in shapes if not shape.is_heavy]
+    assert all(abs(corners[0] - corners[2]) > 5 for corners in diamonds), "a diamond is too small to match"
+    return [sum(corners) / 4 for corners in diamonds]
 
 
 def frame_of(sheet):
@@ -105,6 +120,7 @@ def tape(sheets):
         found = re.search(r"row (\d+) of (\d+), column (\d+) of (\d+)", sheet.notes())
         row, rows, column, columns = map(int, found.groups()) if found else (1, 1, 1, 1)
         assert len(sheets) == rows * columns and divmod(len(taped), columns) == (row - 1, column - 1)
+        assert (JOINING_HELP in sheet.notes()) == (len(sheets) > 1)
 
         bottom_left, _, top_right, top_left = frame_of(sheet)
         seams = [((row, column - 1), [top_left, bottom_left], 1), ((row - 1, column), [top_left, top_right], -1j)]
@@ -132,6 +148,14 @@ def check_rulers(sheet, unit_name):
     across, up = [end - start for start, end in lines if abs(end - start) > 5]
     near(across, stated, "the level ruler", 0.001)
     near(up, stated * 1j, "the upright ruler", 0.001)
+
+    # Each is marked in inches or centimeters.
+    step = 25.4 if unit_name == "inch" else 10
+    ticks = [start for start, end in lines if abs(end - start) <= 5]
+    rulers = [(start, end) for start, end in lines if abs(end - start) > 5]
+    marks = [start + unit(end - start) * step * n for start, end in rulers for n in range(round(stated / step) + 1)]
+    for tick, mark in zip(ticks, marks, strict=True):
+        near(tick, mark, "a ruler's mark")
 
 
 def name_edges(outline):
@@ -242,6 +266,22 @@ def read_cutting_list(notes, pages):
     return listed
 
 
+def check_overview(page, span, rise, stones):
+    """The overview is the assembled arch in small, with each stone's number on that stone."""
+    assert page.notes().startswith("Overview, not at full size\n")
+    (left, right), (middle, crown) = [stroke.corners() for stroke in page.strokes if stroke.is_dashed]
+    scale = (right - left) / span
+    near(middle, (left + right) / 2, "the overview's middle")
+    near(crown, middle + rise * 1j * scale, "the overview's crown")
+
+    outlines = [stroke for stroke in page.strokes if stroke.is_closed]
+    numbers = {int(text.words): text for text in page.texts if text.words.isdigit()}
+    for position, (outline, laid) in enumerate(zip(outlines, stones, strict=True), 1):
+        for edge in laid.values():
+            near(min(abs(middle + edge[0] * scale - corner) for corner in outline.corners()), 0, "an overview's corner")
+        assert all(is_inside(corner, outline.points()) for corner in numbers[position].points())
+
+
 def check(shape, span, rise, depth, count, mortar, unit_name="mm", paper="a4"):
     options = f"--span {span} --rise {rise} --depth {depth} --stones {count} --mortar {mortar}"
     command = f"{shape} {options} --unit {unit_name} --paper {paper}"
@@ -254,6 +294,7 @@ def check(shape, span, rise, depth, count, mortar, unit_name="mm", paper="a4"):
     pages = list(read_pages("arch.pdf"))
     for page in pages:
         check_paper(page, paper)
+        check_legible(page)
     notes = pages[0].notes()
     *listing, receipt = filter(None, printed.splitlines())
     assert listing[:2] == [f"A {arch_name}", ring_name] and "\n".join(listing) in notes
@@ -275,6 +316,7 @@ def check(shape, span, rise, depth, count, mortar, unit_name="mm", paper="a4"):
     lift = mortar - read_set_back(notes, outward, unit_name)
     corner = first_corner = left_center + outward * complex(math.sqrt(radius**2 - lift**2), -lift)
     first_outward = outward
+    stones = []
     for position in range(1, count + 1):
         sheets = [page for page in pages if page.notes().startswith(f"Stone {position} of {count}:")]
         edges = name_edges(tape(sheets))
@@ -289,6 +331,7 @@ def check(shape, span, rise, depth, count, mortar, unit_name="mm", paper="a4"):
         outer, inner = edges["left joint"]
         turn = outward / unit(outer - inner)
         laid = {name: [corner + (point - inner) * turn for point in edge] for name, edge in edges.items()}
+        stones.append(laid)
         for name, edge in laid.items():
             for point in edge if "arc" in name else []:
                 near(abs(point - center_for(point)), radius + (depth if "outer" in name else 0), name)
@@ -305,12 +348,13 @@ def check(shape, span, rise, depth, count, mortar, unit_name="mm", paper="a4"):
     near(last_corner, -first_corner.conjugate(), "the last stone's corner")
     near(outward, -first_outward.conjugate(), "the last joint's direction", 1e-5)
     near(center_for(middle) + outward * radius, span / 2, "the end of the span")
+    check_overview(pages[0], span, rise, stones)
 
 
-for stones in (1, 2, 3, 8, 9):
-    check("semicircular", 1200, 600, 250, stones, 10)
-    check("segmental", 1800, 300, 220, stones, 8, paper="a3")
-    check("pointed", 1200, 1000, 250, stones, 10)
+for stone_count in (1, 2, 3, 8, 9):
+    check("semicircular", 1200, 600, 250, stone_count, 10)
+    check("segmental", 1800, 300, 220, stone_count, 8, paper="a3")
+    check("pointed", 1200, 1000, 250, stone_count, 10)
 check("semicircular", 90.5, 45.25, 21.5, 21, 0, "cm", "a1")
 check("segmental", 72, 12, 10, 13, 0.375, "inch", "letter")
 check("semicircular", 36, 18, 8, 7, 0.375, "inch", "letter")

@@ -67,7 +67,8 @@ class Page:
             elif token == "W":
                 self.window, is_clipped = rectangle, True
             elif token == "w":
-                is_heavy = numbers[0] > 0.2
+                assert numbers[0] * scale <= 0.5, "a line is too thick to cut by"
+                is_heavy = numbers[0] * scale > 0.2
             elif token == "G":
                 assert numbers[0] <= 0.5, "a line is too pale to see"
             elif token == "d":
