@@ -47,6 +47,18 @@ test "mortar that would swallow a stone is refused, with the thickest that would
   })
 }
 
+// By hand, the limit is 8 sin(pi / 6 - asin(0.05 / 101.6)), which is 3.9966 in.
+test "a refusal gives its thicknesses in the mason's unit" with scenarios {
+  with_tool(() => {
+    small = "semicircular --span 8 --depth 2 --stones 3 --unit inch"
+    expect_refusal(
+      "{small} --mortar 3.997",
+      "3.997 in of mortar would swallow stone 1, leaving no inner edge to cut. With this many stones, the mortar can be at most 3.996 in",
+    )
+    expect run_command("{small} --mortar 3.996").exit_code == 0
+  })
+}
+
 test "stones that are too small aren't blamed on the mortar" with scenarios {
   arguments = each("--depth 50 --stones 10000", "--depth 0.09 --stones 3")
   with_tool(

@@ -23,9 +23,15 @@ test "an everyday stone has its position inside it, and each length beside its o
     for label in marks[1..] {
       nearest = template.edges.min_by(edge => (edge.curve.point_at(0.5) - label.center).length())
         else panic("a stone has edges")
+      expect label.direction.x > -1e-6  // It isn't upside down.
       expect label.lines == wording.measurements(nearest, :mm)
     }
   }
+}
+
+test "a narrow stone has its position written along it" {
+  title = marks_on(arch(:semicircular, 600, 300, 215, 61, 2), 31)[0]
+  expect title.lines == ["Stone 31 of 61", "keystone"] and title.direction == point(0.0, 1.0)
 }
 
 test "a small stone has just its number, and a tiny one has nothing" {

@@ -157,3 +157,16 @@ test "the upright joint can swallow the top stones of a steep arch, and no other
   expect cut_stones(arch(:pointed, 200, 1000, 100, 21, 40)).size == 21
   expect cut_stones(arch(:pointed, 200, 1000, 100, 20, 40)) fails LostStone { position: 10 }
 }
+
+test "a stone is lost as soon as its inner edge is under 0.1 mm, and it's the one that's named" {
+  stones = each(4, 5, 6)
+  var design = arch(:pointed, 100, 65, 30, stones, 0), last_good = design
+  loop {
+    _ = cut_stones(design) catch _ { break }
+    last_good = design
+    design.mortar += 0.03
+  }
+
+  expect_true_to_the_spec(last_good)
+  expect_true_to_the_spec(design)
+}

@@ -30,3 +30,11 @@ test "a wide, shallow stone lies on its side to fit one sheet" {
   size = Rectangle.around(template.outline()).size()
   expect template.grid.sheet_count() == 1 and size.y > size.x
 }
+
+test "a stone stands on its inner edge if lying down saves nothing" {
+  for stone in ring.cut_stones(arch(:pointed, 400, 300, 80, 9, 5)) {
+    template = Template.of(stone, :a4)
+    base = (Stone.of(template.edges) else panic("it's the same stone")).base()
+    expect base.x > 0.0 and base.y.abs() < 1e-9
+  }
+}
