@@ -84,11 +84,7 @@ fn strip_over(length: F64, window: F64) -> Strip {
   claim result.is_exact() and result.window == rounded_up(window)
   claim F64(result.length()) >= length
 
-  strip = Strip.covering(rounded_up(length), rounded_up(window))
-  prove rounded_up(window) <= 1_000_001
-  prove strip.is_exact()
-  proof keeps_order(rounded_up(length), strip.length())
-  strip
+  Strip.covering(rounded_up(length), rounded_up(window))
 }
 
 fn rounded_up(length: F64) -> Int {
@@ -114,10 +110,6 @@ pub fn Grid.part(self, row: Int, column: Int) -> Rectangle {
 
   left = @columns.start(column)
   top = @rows.length() - @rows.start(row)
-  prove 0 <= left and left + @columns.window <= 1 << 50
-  prove 0 <= top - @rows.window and top <= 1 << 50
-  proof subtracts_exactly(left, left + @columns.window)
-  proof subtracts_exactly(top - @rows.window, top)
   Rectangle {
     low: point(F64(left), F64(top - @rows.window)),
     high: point(F64(left + @columns.window), F64(top)),
@@ -136,9 +128,8 @@ pub proof fn every_point_is_on_a_sheet(grid: Grid, place: Point) {
     any column in 0..grid.columns.count { shows(grid.part(row, column), place) }
   }
 
+  // This is the sheet that shows it.
   column = grid.columns.last_from(place.x, grid.columns.count - 1)
   row = grid.rows.count - 1 - grid.rows.last_from(place.y, grid.rows.count - 1)
-  prove grid.rows.length() - grid.rows.start(row)
-    == grid.rows.start(grid.rows.count - 1 - row) + grid.rows.window
   prove shows(grid.part(row, column), place)
 }

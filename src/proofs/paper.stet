@@ -20,11 +20,6 @@ proof fn keeps_order(low: Int, high: Int) {
   claim F64(low) <= F64(high)
 }
 
-proof fn subtracts_exactly(low: Int, high: Int) {
-  require 0 <= low <= high <= 1 << 50
-  claim F64(high) - F64(low) == F64(high - low)
-}
-
 proof fn window_is_whole(paper: Paper) {
   claim F64(rounded_up(paper.window().size().x)) == paper.window().size().x by { cases paper }
   claim F64(rounded_up(paper.window().size().y)) == paper.window().size().y by { cases paper }
