@@ -36,18 +36,43 @@ the list says that stones are all alike, one template will do for them all.
    measured from.
 
 ## What's proved, and what's tested
-Proved:
-- A span and rise pass the shape check exactly when the table above allows them.
-- The radius formula gives a circle through both the crown and the end of the span, up to rounding.
-- An arch that's accepted is cut into as many stones as you asked for.
-- A row or column of sheets is long enough for the length it's given, with no gap and no spare sheet.
+### Proved
+These hold for every run that doesn't crash. That no run crashes is only tested, by generated arches
+and by test/largest.sh at the ends of the limits.
+
+- A span and rise pass the shape check exactly when the table above allows them. The opening then has
+  that shape, span and rise, correctly converted to millimeters.
+- The circle of the opening's right half runs through the end of the span and the crown, to within a
+  trillionth of its radius. Its center is on the springing line for a pointed arch, and on the center
+  line for the others. The proof stops at the circle: placing stones on it is checked, as below.
+- What's saved is the PDF made for the shape, lengths, stone count, unit and paper on the command
+  line, from one template for each stone that you asked for. What its pages show is only tested.
+- A grid of sheets is at least as large as the size that it's given. Each sheet's part of it is just
+  the size of the paper's drawing area, and every point is on some sheet. A row or column has no spare
+  sheet for the whole number of millimeters that it's given. Measuring a stone, placing it in that grid
+  and drawing the sheets are only tested.
+- An arch is only refused for its shape, for a lost stone, or for needing over 50,000 sheets. Whether
+  a stone is rightly called lost is only tested.
 - A refused arch writes no file and exits with 1. Exit code 0 for an arch means that a file was saved.
 
-Checked on every run: no stone has an edge under 0.1 mm.
+### Checked on every run
+The stones are cut by trigonometry, which isn't proved. So src/survey.stet measures them to 0.001 mm,
+working from your dimensions and not from the cutting code. It's proved that no PDF is made from
+stones that haven't passed. If they ever fail, that's a bug: the program exits with 101 and writes
+nothing. The survey itself is tested, on good stones and on spoiled ones. It checks that:
 
-Only tested:
-- The stones' shapes: that they give the span and rise, that the joints are even and point at their
-  centers, and when the mortar swallows a stone. Generated arches are measured against a separate
-  model, to 0.00001 mm.
-- The PDF's scale, seams and labels. test/assemble.py reads the PDF back, tapes the sheets together,
-  lays the stones joint by joint and measures the result, to 0.02 mm.
+- The inner edges lie on the curve through the span's ends and the crown, the outer edges are the
+  ring's depth beyond it, and the end joints are centered on the span's ends.
+- Every joint's center line points at its arc's center, or is upright where a pointed arch's halves meet.
+- Each joint face is straight, and half the mortar from that line at both ends.
+
+It's also checked that no stone has an edge under 0.1 mm.
+
+### Only tested
+- That the joints are evenly spaced, and when the mortar swallows a stone. Generated arches are measured
+  against a separate model, to 0.00001 mm.
+- The wording of refusals, and that the mortar they suggest is the thickest that works, in each unit.
+- Everything on the pages. test/assemble.py reads back the PDFs of 23 arches, which include every shape,
+  unit and paper. It checks the pages' sizes, the rulers, the labels inside and outside each outline, and
+  page 1. Then it trims and tapes the sheets, sets the supports back as page 1 says, lays the stones
+  joint by joint and measures the result, to 0.02 mm. It uses its own PDF reader, and no test prints a page.
