@@ -35,6 +35,8 @@ Options is cli.Cli {
 
 fn refuse(reason: Str) -> u8 { io.report(1, "archstone: {system.unquoted_line(reason)}") }
 
+fn standard_output() -> Path { "/dev/stdout" }
+
 // Whether this is the arch on the command line.
 spec fn is_asked_for(design: Design, options: Options) -> Bool {
   unit = options.unit
@@ -76,6 +78,15 @@ fn main() -> u8 {
   claim after cli.read(_, _, _, _, _) returned _ {
     (io.save called) or (Opening.of failed _) or (ring.cut_stones failed _) or (Booklet.of failed _)
   }
+
+  // Nothing is printed into the PDF: a run only does both if they go to different places.
+  claim (io.save never called)
+    or (Console.print never called)
+    or any io.save(path, _, _) returned _ {
+      io.is_same_file(path, standard_output()) returned false
+    }
+
+  claim never uses Stdout except [cli.read, cli.report, Console.print]
 
   options = cli.read<Options>("archstone") catch e { return cli.report(e) }
   unit = options.unit
