@@ -17,7 +17,8 @@ Build it with `stet release -o out/archstone`, and then:
 
 - `--unit` is `mm` (the default), `cm` or `inch`, for every length. Write fractions as decimals.
 - `--paper` is `a4` (the default), `a3`, `a2`, `a1`, `a0`, `letter` or `tabloid`.
-- `-o` names the PDF, which is `arch.pdf` by default. A file of that name is replaced.
+- `-o` names the PDF, which is `arch.pdf` by default. A file of that name is replaced. With
+  `-o /dev/stdout`, the PDF can be piped to a printer, and the cutting list goes to standard error.
 
 It exits with 1 and says why if it refuses the arch, with 2 for a mistake in the command line, and
 with 3 if it can't write the PDF.

@@ -68,7 +68,7 @@ fn main() -> u8 {
     (Opening.of returned _) and (ring.cut_stones returned _) and (Booklet.of returned _)
   }
 
-  claim never uses files except [io.save]
+  claim never uses files except [io.save, io.is_same_file]
   claim if refuse called { result == 1 and io.save never called }
   claim if result == 0 {
     after cli.read(_, _, _, _, _) returned _ { io.save returned _ }
@@ -108,11 +108,15 @@ fn main() -> u8 {
   }
 
   path: Path = if options.out is some(file) { file.path() } else { "arch.pdf" }
+
+  // The listing would spoil a PDF on standard output. If there's no telling, it keeps clear too.
+  may_share_output = io.is_same_file(path, standard_output()) catch _ { true }
   io.save(path, booklet.pdf()) catch e { return io.report(3, "archstone: can't write {e}") }
 
-  for line in booklet.notes() { Console.print(line) }
   pages = booklet.page_count().with_noun("page", "pages")
   name = options.out?.text() else "arch.pdf"
-  Console.print("\nWrote {pages} to {name}. Print on {options.paper.name} paper at 100%.")
+  receipt = "Wrote {pages} to {name}. Print on {options.paper.name} paper at 100%."
+  listing = "{booklet.notes().join("\n")}\n\n{receipt}"
+  if may_share_output { io.print_error(listing) } else { Console.print(listing) }
   0
 }
