@@ -139,3 +139,12 @@ test "a file that can't be written is reported" with scenarios {
     }
   })
 }
+
+test "a length that's halfway between two labels gets the same one everywhere" with scenarios {
+  with_tool(() => {
+    outcome = run_command("semicircular --span 36 --depth 8.0625 --stones 9 --mortar 0 --unit inch")
+    expect outcome.stdout.contains("  left joint 8.063 in\n  right joint 8.063 in\n")
+    file = read_file("arch.pdf") else panic("it was written")
+    expect file.contains("joint 8.063 in") and not file.contains("joint 8.062 in")
+  })
+}
