@@ -1,6 +1,6 @@
 import ./design { Opening, Shape }
 import ./ring
-import ./samples { arch }
+import ./samples { Sample, arch }
 import ./units { Exact, Length, Unit }
 
 test "the notes send the mason to the right pages" {
@@ -93,5 +93,25 @@ test "an arch on the edge of being refused passes its survey" (
 
     booklet = Booklet.of(design, stones, :a0) catch _ { continue }
     expect booklet.stones.size == stone_count
+  }
+}
+
+// With no mortar, a joint is just as long as the ring is deep. So a depth that's halfway between
+// two labels leaves its rounding on a knife edge.
+test "every template is labeled as the cutting list says" (sample: Sample, unit: Unit) {
+  last_digit = unit.size / 10.0.powi(unit.places)
+  halfway = ((sample.design().depth / last_digit).floor() + 0.5) * last_digit
+  for design in [
+    Design { ..sample.design(), unit },
+    Design { ..sample.design(), unit, depth: halfway, mortar: 0.0 },
+  ] {
+    stones = ring.cut_stones(design) catch _ { continue }
+    booklet = Booklet.of(design, stones, :a0) catch _ { continue }
+    for run in wording.runs(design) {
+      listed = wording.edge_lines(booklet.stones[run.first - 1].edges, unit)
+      for template in booklet.templates[run.first - 1..run.last] {
+        expect wording.edge_lines(template.edges, unit) == listed
+      }
+    }
   }
 }
