@@ -29,7 +29,7 @@
 - Lengths have up to six decimal places and are at most 1,000,000 in the chosen unit. An arch has at
   most 10,000 stones and 50,000 sheets of templates. The spec gives no limits: these keep the arithmetic
   accurate, and stop a mistyped length from filling the memory.
-- Labels are rounded to 0.1 mm, 0.01 cm or 0.001 in. The outlines aren't.
+- Labels are rounded to 0.1 mm, 0.01 cm or 0.001 in, with halves going up. The outlines aren't.
 - Left and right are as seen from the front, with the stone's inner edge at the bottom.
 - Every sheet is upright, and a stone is drawn on its side if that saves sheets. A template's sheets
   form a full rectangle, even where the outline misses some of them.

@@ -28,9 +28,13 @@ pub fn Unit.to_millimeters(self, number: Exact) -> F64 {
   F64(number) * @size
 }
 
-// Shows a length that was worked out, as finely as anyone can cut stone.
+// More than a float's error in a length, and less than the last place that the mason can type.
+const hair = 1e-7
+
+// Shows a length that was worked out, as finely as anyone can cut stone. A half is rounded up, even
+// if it came out a hair short, so that equal lengths get the same label.
 pub fn Unit.rounded(self, millimeters: F64) -> Text {
-  "{(millimeters / @size).to_fixed(@places)} {@symbol}"
+  "{(millimeters / @size + hair).to_fixed(@places)} {@symbol}"
 }
 
 // Shows a length that the mason gave, or half of one, with nothing rounded away.
@@ -41,5 +45,7 @@ pub fn Unit.in_full(self, millimeters: F64) -> Text {
 expect Unit.mm.rounded(174.46) == "174.5 mm"
 expect Unit.cm.rounded(174.46) == "17.45 cm"
 expect Unit.inch.rounded(254.0) == "10.000 in"
+expect Unit.mm.rounded(250.05 - 1e-12) == "250.1 mm"
+expect Unit.mm.rounded(250.049999) == "250.0 mm"
 expect Unit.mm.in_full(1200.0) == "1200 mm"
 expect Unit.inch.in_full(Unit.inch.to_millimeters(0.375) / 2.0) == "0.1875 in"
