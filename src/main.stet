@@ -79,6 +79,10 @@ fn main() -> u8 {
     (io.save called) or (Opening.of failed _) or (ring.cut_stones failed _) or (Booklet.of failed _)
   }
 
+  // However such a refusal is worded, it exits with 1.
+  claim cli.read called
+  claim after cli.read(_, _, _, _, _) returned _ { (io.save called) or result == 1 }
+
   // Nothing is printed into the PDF: a run only does both if they go to different places.
   claim (io.save never called)
     or (Console.print never called)
