@@ -7,6 +7,13 @@
 - **May a pointed arch be lower than a semicircle?** Span and rise alone don't fix such an arch. Here
   both centers are on the springing line (the line across the ends of the span), so a pointed arch's
   rise has to be more than half its span.
+- **Is a stone swallowed once its inner edge is gone?** Here it is, however much is left behind it.
+  The upright joint of a steep pointed arch can do that to two large stones: a span of 300, a rise of
+  900, a depth of 150 and 25 of mortar are refused with 40 stones, but drawn with 41. The alternative
+  is to draw those two as three-sided stones that don't reach the opening.
+- **Does a small template need all its labels once it's cut out?** Here a stone with an edge under
+  about 45 mm may have some lengths only in the sheet's heading, which is cut away. The alternative is
+  type smaller than 2 mm, or a tab on the template.
 
 ## Rules that must always hold
 1. The stones and joints, once assembled, give exactly the span and rise that I asked for.
@@ -34,4 +41,5 @@
 - Every sheet is upright, and a stone is drawn on its side if that saves sheets. A template's sheets
   form a full rectangle, even where the outline misses some of them.
 - A label that doesn't fit inside the outline is left out there. Each sheet's heading always has it.
+  On page 1, a stone that's drawn too small for its number has none.
 - A refusal leaves an earlier PDF of the same name as it was.

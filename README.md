@@ -21,7 +21,8 @@ Build it with `stet release -o out/archstone`, and then:
   `-o /dev/stdout`, the PDF can be piped to a printer, and the cutting list goes to standard error.
 
 It exits with 1 and says why if it refuses the arch, with 2 for a mistake in the command line, and
-with 3 if it can't write the PDF.
+with 3 if it can't write the PDF. If the PDF is saved but the cutting list can't be printed, it exits
+with 101, or with 141 for a closed pipe.
 
 ## Using the templates
 Page 1 shows the whole arch, with its radii, its centers and a cutting list, which the terminal shows
@@ -55,6 +56,8 @@ and by test/largest.sh at the ends of the limits.
 - An arch is only refused for its shape, for a lost stone, or for needing over 50,000 sheets. Whether
   a stone is rightly called lost is only tested.
 - A refused arch writes no file and exits with 1. Exit code 0 for an arch means that a file was saved.
+  That it has the name you gave is only tested.
+- The cutting list only goes to standard output if the system says that the PDF goes somewhere else.
 
 ### Checked on every run
 The stones are cut by trigonometry, which isn't proved. So src/survey.stet measures them to 0.001 mm,
@@ -73,6 +76,7 @@ It's also checked that no stone has an edge under 0.1 mm.
 - That the joints are evenly spaced, and when the mortar swallows a stone. Generated arches are measured
   against a separate model, to 0.00001 mm.
 - The wording of refusals, and that the mortar they suggest is the thickest that works, in each unit.
+- That a template's lengths read just as they do in the cutting list.
 - Everything on the pages. test/assemble.py reads back the PDFs of 23 arches, which include every shape,
   unit and paper. It checks the pages' sizes, the rulers, the labels inside and outside each outline, and
   page 1. Then it trims and tapes the sheets, sets the supports back as page 1 says, lays the stones
