@@ -9,8 +9,17 @@ pub type Opening { pub readonly shape: Shape, pub readonly span: F64, pub readon
 
 pub type StoneCount = Int where 1 <= it <= 10_000, "has to be from 1 to 10000"
 
-// `depth` and `mortar` are in millimeters. `unit` is only for showing lengths.
-pub data Design { opening: Opening, depth: F64, stone_count: StoneCount, mortar: F64, unit: Unit }
+// Lengths are in millimeters. `unit` is only for showing them.
+pub data Design {
+  opening: Opening,
+  depth: F64,
+  stone_count: StoneCount,
+  mortar: F64,
+  unit: Unit,
+  key_width: F64? = none,  // Between the keystone's lowest corners, with the mortar off.
+}
+
+pub fn Design.has_custom_keystone(self) -> Bool { @key_width is not none }
 
 pub type ShapeProblem = no_rise | rise_is_not_half | rise_too_high | rise_too_low
 

@@ -6,7 +6,7 @@ import ./booklet { Booklet }
 import ./design { Design, Opening, Shape, StoneCount }
 import ./paper { Paper }
 import ./refusals
-import ./ring
+import ./ring { KeystoneProblem, LostStone }
 import ./units { Length, Thickness, Unit }
 
 // Draws full-size cutting templates for the stones of an arch.
@@ -17,6 +17,7 @@ data Options {
   depth: Length,       // the depth of the stone ring, from its inner curve to its outer one
   stones: StoneCount,  // how many stones make the ring
   mortar: Thickness,   // the thickness of each joint, which may be 0
+  key_width: Length?,  // the keystone's width between its lowest corners, with the mortar off
   unit: Unit = :mm,    // the unit of every length, here and on the drawings
   paper: Paper = :a4,  // the size of the sheets
   out: cli.File?,      // the PDF to write (arch.pdf by default)
@@ -28,6 +29,7 @@ Options is cli.Cli {
   rise as "--rise LENGTH",
   depth as "--depth LENGTH",
   mortar as "--mortar LENGTH",
+  key_width as "--key-width LENGTH",
   unit as "--unit",
   paper as "--paper",
   out as "-o --out"
@@ -46,6 +48,14 @@ spec fn is_asked_for(design: Design, options: Options) -> Bool {
     and identical(design.mortar, unit.to_millimeters(options.mortar))
     and design.stone_count == options.stones
     and design.unit == unit
+    and is_converted(design.key_width, options.key_width, unit)
+}
+
+spec fn is_converted(millimeters: F64?, given: Length?, unit: Unit) -> Bool {
+  match given {
+    some(length) => millimeters is some(found) and identical(found, unit.to_millimeters(length))
+    none => millimeters is none
+  }
 }
 
 fn main() -> u8 {
@@ -74,7 +84,7 @@ fn main() -> u8 {
     after cli.read(_, _, _, _, _) returned _ { io.save returned _ }
   }
 
-  // An arch only goes unsaved for its shape, a lost stone or the limit on sheets.
+  // An arch only goes unsaved for its shape, its keystone, a lost stone or the limit on sheets.
   claim after cli.read(_, _, _, _, _) returned _ {
     (io.save called) or (Opening.of failed _) or (ring.cut_stones failed _) or (Booklet.of failed _)
   }
@@ -104,9 +114,16 @@ fn main() -> u8 {
     stone_count: options.stones,
     mortar: unit.to_millimeters(options.mortar),
     unit,
+    key_width: options.key_width.map(width => unit.to_millimeters(width)),
   }
 
-  stones = ring.cut_stones(design) catch lost { return refuse(refusals.lost_stone(lost, design)) }
+  stones = ring.cut_stones(design) catch e {
+    return refuse(match e {
+      LostStone(lost) => refusals.lost_stone(lost, design)
+      KeystoneProblem(problem) => refusals.wrong_keystone(problem)
+    })
+  }
+
   booklet = Booklet.of(design, stones, options.paper) catch excess {
     return refuse(refusals.too_many_sheets(excess))
   }

@@ -102,6 +102,8 @@ test "the ring's numbers are checked too" with scenarios {
     ("--stones", "10001"),
     ("--stones", "2.5"),
     ("--mortar", "-1"),
+    ("--key-width", "0"),
+    ("--key-width", "1000001"),
   )
   with_tool(() => {
     outcome = run_command("semicircular --span 1200 {ring_options} {option} {value}")
@@ -146,5 +148,41 @@ test "a length that's halfway between two labels gets the same one everywhere" w
     expect outcome.stdout.contains("  left joint 8.063 in\n  right joint 8.063 in\n")
     file = read_file("arch.pdf") else panic("it was written")
     expect file.contains("joint 8.063 in") and not file.contains("joint 8.062 in")
+  })
+}
+
+test "a keystone needs an odd count, whatever else is wrong with it" with scenarios {
+  stones = each(1, 2, 10)
+  keystone = each("--key-width 260", "--key-width 5000")
+  mortar = each(10, 5000)
+  with_tool(
+    () => expect_refusal(
+      "semicircular --span 1200 --depth 250 --stones {stones} --mortar {mortar} {keystone}",
+      "a keystone needs an odd number of stones, 3 or more",
+    )
+  )
+}
+
+test "the shape is refused before the keystone" with scenarios {
+  with_tool(
+    () => expect_refusal(
+      "pointed --span 1200 --depth 250 --stones 10 --mortar 10 --key-width 260",
+      "a pointed arch needs a --rise",
+    )
+  )
+}
+
+// A pointed keystone needs 0.1 mm on each side of its point, and here that takes a width of 0.1765.
+test "a keystone that's too narrow isn't blamed on the mortar" with scenarios {
+  (opening, too_narrow, enough) = each(
+    ("semicircular --span 1200", "0.099", "0.1"),
+    ("pointed --span 1200 --rise 1000", "0.176", "0.177"),
+  )
+  with_tool(() => {
+    expect_refusal(
+      "{opening} {ring_options} --key-width {too_narrow}",
+      "even with no mortar, a stone would have an edge under 0.1 mm. Use fewer stones, or check the lengths and their --unit",
+    )
+    expect run_command("{opening} {ring_options} --key-width {enough}").exit_code == 0
   })
 }

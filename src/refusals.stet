@@ -1,7 +1,7 @@
 // Tells the mason why an arch can't be drawn, and what would work.
 import ./booklet { TooManySheets, max_sheets }
 import ./design { Design, Shape, ShapeProblem }
-import ./ring { LostStone }
+import ./ring { KeystoneProblem, LostStone }
 import ./units { Length, Unit }
 
 pub fn wrong_shape(problem: ShapeProblem, shape: Shape, span: Length, unit: Unit) -> Text {
@@ -19,10 +19,18 @@ pub fn too_many_sheets(excess: TooManySheets) -> Text {
   "{problem}. Check the lengths and their --unit, or choose a larger --paper"
 }
 
-pub fn lost_stone(lost: LostStone, design: Design) -> Text {
-  if not fits(design, 0.0) {
-    return "even with no mortar, a stone would have an edge under 0.1 mm. Use fewer stones, or check the lengths and their --unit"
+const too_small = "even with no mortar, a stone would have an edge under 0.1 mm. Use fewer stones, or check the lengths and their --unit"
+
+pub fn wrong_keystone(problem: KeystoneProblem) -> Text {
+  match problem {
+    :wrong_count => "a keystone needs an odd number of stones, 3 or more"
+    :too_wide => "the keystone would swallow the other stones"
+    :too_narrow => too_small
   }
+}
+
+pub fn lost_stone(lost: LostStone, design: Design) -> Text {
+  if not fits(design, 0.0) { return too_small }
 
   unit = design.unit
   problem = "{unit.in_full(design.mortar)} of mortar would swallow stone {lost.position}, leaving no inner edge to cut"

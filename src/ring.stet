@@ -6,6 +6,9 @@
 //
 // A pointed arch's halves meet in a keystone if the count is odd, and otherwise at an upright
 // joint.
+//
+// A keystone with a width of its own fixes the two joints beside it, and the steps are then equal
+// from there down to each springing.
 import ./arc { Arc }
 import ./design { Design }
 import ./plane { Curve }
@@ -14,29 +17,71 @@ import ./stone { Edge, Stone }
 // The mortar leaves nothing of this stone's inner edge, or an edge is too short to cut anyway.
 pub data LostStone { position: Int }
 
+pub type KeystoneProblem = wrong_count | too_wide | too_narrow
+
 // Returns the stones where they stand in the arch, from left to right. Positions count from 1.
 pub fn cut_stones(design: Design) -> List<Stone> {
   claim if succeeds { result.size == design.stone_count }
 
-  ring = Ring { arc: Arc.of(design.opening), design }
+  count = design.stone_count
+  if design.has_custom_keystone() and (count % 2 == 0 or count == 1) {
+    fail KeystoneProblem.wrong_count
+  }
+
+  ring = Ring.of(design) else fail KeystoneProblem.too_wide
+  if design.key_width is not none {
+    if not ring.has_side_stones() { fail KeystoneProblem.too_wide }
+    if ring.cut(count / 2 + 1) is none { fail KeystoneProblem.too_narrow }
+  }
+
   var stones = List<Stone>()
-  for index in 0..design.stone_count {
+  for index in 0..count {
     position = index + 1
-    edges = ring.stone_at(position) else fail LostStone { position }
-    stones.push(Stone.of(edges) else fail LostStone { position })
+    stones.push(ring.cut(position) else fail LostStone { position })
   }
 
   stones
 }
 
-type Ring { arc: Arc, design: Design }
+// `key_joint` is the angle of the keystone's right joint, if the keystone has a width of its own.
+type Ring { arc: Arc, design: Design, key_joint: F64? }
+
+// Returns none if the opening has no place for the keystone's corners and joints.
+fn Ring.of(design: Design) -> Ring? {
+  arc = Arc.of(design.opening)
+  width = design.key_width else return Ring { arc, design, key_joint: none }
+  if width >= design.opening.span { return none }
+
+  corner = if design.opening.shape == :pointed {
+    try arc.angle_above(width / 2.0, 0.0)
+  } else {
+    arc.sweep - try arc.angle_across(width / 2.0, 0.0)
+  }
+
+  Ring { arc, design, key_joint: corner - try arc.angle_across(design.mortar / 2.0, 0.0) }
+}
+
+// Whether every stone but the keystone can be cut.
+fn Ring.has_side_stones(self) -> Bool {
+  count = @design.stone_count
+  for position in 1..=count {
+    if position != count / 2 + 1 and @cut(position) is none { return false }
+  }
+
+  true
+}
+
+fn Ring.cut(self, position: Int) -> Stone? { Stone.of(try @stone_at(position)) }
 
 // A stone's joint face, as the angles at which it meets the inner and the outer arc.
 data Face { inner: F64, outer: F64 }
 
 // The angle of a joint's center line. Joint 0 is at the right springing.
 fn Ring.joint_angle(self, joint: Int) -> F64 {
-  2.0 * @arc.sweep * F64(joint) / F64(@design.stone_count)
+  count = @design.stone_count
+  key_joint = @key_joint else return 2.0 * @arc.sweep * F64(joint) / F64(count)
+  from_springing = key_joint * F64(min(joint, count - joint)) / F64(count / 2)
+  if 2 * joint < count { from_springing } else { 2.0 * @arc.sweep - from_springing }
 }
 
 // The face that's `offset` to the left of a joint's center line.

@@ -1,9 +1,11 @@
 // These tests measure the stones against the spec's words. They find the centers and the joints in
 // the textbook way, and use nothing from the arc module.
 import math { pi }
+import ./design { Opening }
 import ./plane { Point, point }
-import ./samples { Sample, arch }
+import ./samples { KeyedSample, Sample, arch }
 import ./stone { Side }
+import ./units { Exact }
 
 const tolerance = 1e-5  // In millimeters.
 
@@ -36,7 +38,16 @@ fn center_line(design: Design, joint: Int) -> Line {
   springing = (-center.y).atan2(design.opening.span / 2.0 - center.x)
   crown = (design.opening.rise - center.y).atan2(-center.x)
   count = design.stone_count
-  angle = springing + (crown - springing) * F64(2 * min(joint, count - joint)) / F64(count)
+  step = if design.key_width is some(width) {
+    // The keystone's center line is half a joint beyond its corner.
+    radius = right_circle(design).radius
+    corner = ((width / 2.0 - center.x) / radius).acos()
+    (corner - (design.mortar / 2.0 / radius).asin() - springing) / F64(count / 2)
+  } else {
+    (crown - springing) * 2.0 / F64(count)
+  }
+
+  angle = springing + step * F64(min(joint, count - joint))
   flip = if 2 * joint < count { -1.0 } else { 1.0 }
   Line {
     through: point(flip * center.x, center.y),
@@ -99,10 +110,35 @@ fn has_room(design: Design, position: Int) -> Bool {
   next.x > left.x and (next - left).length() >= 0.1 - 1e-6
 }
 
+// The first of the ticket's refusals that applies to a keystone, given that the count is right.
+fn keystone_problem(design: Design) -> KeystoneProblem? {
+  if design.key_width is some(width) {
+    // Thick mortar can put the keystone's joint below the springing, which `has_room` can't see.
+    are_in_order = center_line(design, 1).direction.cross(center_line(design, 0).direction) > 0.0
+    if width >= design.opening.span or not (are_in_order and has_room(design, 1)) {
+      return :too_wide
+    }
+
+    if not has_room(design, design.stone_count / 2 + 1) { return :too_narrow }
+  }
+
+  none
+}
+
 fn expect_true_to_the_spec(design: Design) {
-  stones = cut_stones(design) catch lost {
-    expect not has_room(design, lost.position)
+  stones = cut_stones(design) catch e {
+    match e {
+      LostStone(lost) => expect design.key_width is none and not has_room(design, lost.position)
+      KeystoneProblem(problem) => expect keystone_problem(design) == problem
+    }
+
     return
+  }
+
+  expect keystone_problem(design) is none
+  if design.key_width is some(width) {
+    corners = stones[stones.size / 2].edges.map(edge => edge.curve.from).sorted_by(at => at.y)
+    expect (corners[0] - corners[1]).length().is_near(width, tolerance)
   }
 
   expect stones.size == design.stone_count
@@ -114,6 +150,29 @@ fn expect_true_to_the_spec(design: Design) {
 
 test "the stones keep the opening and leave even joints, unless one has no room" (sample: Sample) {
   expect_true_to_the_spec(sample.design())
+}
+
+test "a custom keystone is as asked, and keeps the opening and the joints" (sample: KeyedSample) {
+  expect_true_to_the_spec(sample.design())
+}
+
+test "everyday arches with a narrow or a wide keystone" {
+  stones = each(3, 9)
+  plain = each(
+    arch(:semicircular, 1200, 600, 250, stones, 10),
+    arch(:segmental, 1200, 200, 250, stones, 10),
+    arch(:pointed, 1200, 1000, 250, stones, 10),
+  )
+  design = Design { ..plain, key_width: each(0.2, 5.0, 260.0, 1100.0) }
+  expect cut_stones(design).size == stones
+  expect_true_to_the_spec(design)
+}
+
+// Near the end of a semicircle, an error in the last place of the radius moves a corner a long way.
+test "a keystone as wide as the span is too wide, however large the arch" {
+  opening = Opening.of(:semicircular, Exact(each(999_980..=1_000_000)), none, :inch)
+  design = Design { opening, depth: 250.0, stone_count: 3, mortar: 0.0, unit: :inch }
+  expect cut_stones(Design { ..design, key_width: opening.span }) fails :too_wide
 }
 
 test "everyday arches" {

@@ -36,3 +36,18 @@ pub fn Sample.design(self) -> Design {
 
   arch(shape, 2 * @half_span, rise, @depth, @stones, @mortar)
 }
+
+type SideStones = Int where 1 <= it <= 12
+type Percent = Int where 1 <= it <= 105
+
+// A generated arch with an odd count and a custom keystone, which may not fit.
+pub data KeyedSample { arch: Sample, per_side: SideStones, percent_of_span: Percent }
+
+pub fn KeyedSample.design(self) -> Design {
+  plain = @arch.design()
+  Design {
+    ..plain,
+    stone_count: 2 * @per_side + 1,
+    key_width: plain.opening.span * F64(@percent_of_span) / 100.0,
+  }
+}

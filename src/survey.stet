@@ -1,4 +1,4 @@
-// Measures cut stones against rules 1 to 3 of NOTES.md, before any of them is drawn.
+// Measures cut stones against rules 1 to 3 and 7 of NOTES.md, before any of them is drawn.
 //
 // The stones come from trigonometry, which the prover can't follow, so each arch is checked
 // instead. This works from the span and rise alone. Keep it apart from the arc and ring modules, or
@@ -24,7 +24,14 @@ pub fn is_true_to(design: Design, stones: [Stone]) -> Bool {
     if not is_true_joint(design, stones, joint) { return false }
   }
 
-  true
+  has_key_width(design, stones[stones.size / 2])
+}
+
+// Rule 7: the keystone's lowest corners are half its width to each side of the middle.
+fn has_key_width(design: Design, keystone: Stone) -> Bool {
+  width = design.key_width else return true
+  is_zero(keystone.curve_on(:right_joint).from.x - width / 2.0)
+    and is_zero(keystone.curve_on(:left_joint).to.x + width / 2.0)
 }
 
 // The stone has each of its edges once, and they join up.

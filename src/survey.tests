@@ -1,7 +1,7 @@
 // A check that passed everything would prove nothing, and one that failed a good arch would crash.
 import ./plane { turned }
 import ./ring
-import ./samples { Sample, arch }
+import ./samples { KeyedSample, Sample, arch }
 import ./stone { Edge }
 
 test "good stones pass" (sample: Sample) {
@@ -9,16 +9,34 @@ test "good stones pass" (sample: Sample) {
   expect is_true_to(sample.design(), stones)
 }
 
-fn everyday_arches() -> List<Design> {
-  [1, 2, 5, 6].flat_map(count => [
+test "good stones around a custom keystone pass" (sample: KeyedSample) {
+  stones = ring.cut_stones(sample.design()) catch _ { return }
+  expect is_true_to(sample.design(), stones)
+}
+
+fn plain_arches(counts: [Int]) -> List<Design> {
+  counts.flat_map(count => [
     arch(:semicircular, 1200, 600, 250, count, 10),
     arch(:segmental, 1200, 300, 250, count, 10),
     arch(:pointed, 1200, 1000, 250, count, 10),
   ])
 }
 
+fn keyed_arches() -> List<Design> {
+  plain_arches([5]).map(design => Design { ..design, key_width: 260.0 })
+}
+
+fn everyday_arches() -> List<Design> { plain_arches([1, 2, 5, 6]) + keyed_arches() }
+
+test "a keystone of another width doesn't pass" {
+  key_width: F64? = each(259.99, 260.01, none)
+  for design in keyed_arches() {
+    expect not is_true_to(design, ring.cut_stones(Design { ..design, key_width }))
+  }
+}
+
 test "another arch's stones don't pass" {
-  for design in everyday_arches() {
+  for design in plain_arches([1, 2, 5, 6]) {
     (shape, count) = (design.opening.shape, design.stone_count)
     rise = design.opening.rise.to_int() else panic("it's a whole number")
     for other in [

@@ -46,10 +46,12 @@ pub fn edge_lines(edges: [Edge], unit: Unit) -> List<Text> {
 // Neighboring stones that have the same shape, by position.
 pub data Run { first: Int, last: Int }
 
-// Only the stones at the top of a pointed arch differ from the rest.
+// Only a custom keystone and the stones at the top of a pointed arch differ from the rest.
 pub fn runs(design: Design) -> List<Run> {
   count = design.stone_count
-  if design.opening.shape != :pointed { return [Run { first: 1, last: count }] }
+  if design.opening.shape != :pointed and not design.has_custom_keystone() {
+    return [Run { first: 1, last: count }]
+  }
 
   per_side = (count - 1) / 2
   var found: List<Run> = [Run { first: 1, last: per_side }]

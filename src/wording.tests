@@ -1,8 +1,17 @@
 import ./ring
-import ./samples { Sample, arch }
+import ./samples { KeyedSample, Sample, arch }
 
 test "the runs list each stone once, and their stones are alike" (sample: Sample) {
-  design = sample.design()
+  expect_true_runs(sample.design())
+}
+
+test "a custom keystone is listed between its two sides" (sample: KeyedSample) {
+  expect runs(sample.design()).map(run => run.last - run.first + 1)
+    == [sample.per_side, 1, sample.per_side]
+  expect_true_runs(sample.design())
+}
+
+fn expect_true_runs(design: Design) {
   stones = ring.cut_stones(design) catch _ { return }
 
   var next = 1
