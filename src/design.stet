@@ -21,6 +21,11 @@ pub data Design {
 
 pub fn Design.has_custom_keystone(self) -> Bool { @key_width is not none }
 
+// Positions count from 1, and an arch only has a keystone if its count is odd.
+pub fn Design.key_position(self) -> Int { @stone_count / 2 + 1 }
+
+pub fn Design.with_plain_keystone(self) -> Design { Design { ..self, key_width: none } }
+
 pub type ShapeProblem = no_rise | rise_is_not_half | rise_too_high | rise_too_low
 
 // A semicircle's rise follows from its span, so it may be left out.

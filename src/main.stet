@@ -120,7 +120,7 @@ fn main() -> u8 {
   stones = ring.cut_stones(design) catch e {
     return refuse(match e {
       LostStone(lost) => refusals.lost_stone(lost, design)
-      KeystoneProblem(problem) => refusals.wrong_keystone(problem)
+      KeystoneProblem(problem) => refusals.wrong_keystone(problem, design)
     })
   }
 

@@ -186,3 +186,30 @@ test "a keystone that's too narrow isn't blamed on the mortar" with scenarios {
     expect run_command("{opening} {ring_options} --key-width {enough}").exit_code == 0
   })
 }
+
+test "a keystone that would swallow the others is refused, with the widest that wouldn't"
+    with scenarios {
+  width = each("1126.2", "1200", "1000000")
+  with_tool(() => {
+    arch = "segmental --span 1200 --rise 200 {ring_options} --paper a0"
+    expect_refusal(
+      "{arch} --key-width {width}",
+      "the keystone would swallow the other stones. It can be at most 1126.1 mm wide",
+    )
+    expect run_command("{arch} --key-width 1126.1").exit_code == 0
+  })
+}
+
+test "if no width works, the arch is refused as with neither option" with scenarios {
+  keystone = each("", " --key-width 40", " --key-width 0.01", " --key-width 300")
+  with_tool(() => {
+    expect_refusal(
+      "semicircular --span 300 --depth 100 --stones 21 --mortar 30 --paper a0{keystone}",
+      "30 mm of mortar would swallow stone 1, leaving no inner edge to cut. With this many stones, the mortar can be at most 22.3 mm",
+    )
+    expect_refusal(
+      "semicircular --span 300 --depth 0.09 --stones 21 --mortar 1{keystone}",
+      "even with no mortar, a stone would have an edge under 0.1 mm. Use fewer stones, or check the lengths and their --unit",
+    )
+  })
+}

@@ -2,7 +2,7 @@
 import ./booklet { TooManySheets, max_sheets }
 import ./design { Design, Shape, ShapeProblem }
 import ./ring { KeystoneProblem, LostStone }
-import ./units { Length, Unit }
+import ./units { Exact, Length, Unit }
 
 pub fn wrong_shape(problem: ShapeProblem, shape: Shape, span: Length, unit: Unit) -> Text {
   half = "half its span ({unit.in_full(unit.to_millimeters(span) / 2.0)})"
@@ -21,12 +21,37 @@ pub fn too_many_sheets(excess: TooManySheets) -> Text {
 
 const too_small = "even with no mortar, a stone would have an edge under 0.1 mm. Use fewer stones, or check the lengths and their --unit"
 
-pub fn wrong_keystone(problem: KeystoneProblem) -> Text {
+pub fn wrong_keystone(problem: KeystoneProblem, design: Design) -> Text {
   match problem {
     :wrong_count => "a keystone needs an odd number of stones, 3 or more"
-    :too_wide => "the keystone would swallow the other stones"
+    :too_wide => wide_keystone(design)
     :too_narrow => too_small
   }
+}
+
+fn wide_keystone(design: Design) -> Text {
+  // If even the widest keystone that can be typed has no inner edge, then no width works.
+  if not ring.leaves_keystone(design, widest_keystone(design, Exact.units(1))) {
+    plain = design.with_plain_keystone()
+    _ = ring.cut_stones(plain) catch e {
+      LostStone(lost) = e else panic("only a custom keystone has a problem")
+      return lost_stone(lost, plain)
+    }
+  }
+
+  widest = design.unit.rounded(widest_keystone(design, design.unit.last_place()))
+  "the keystone would swallow the other stones. It can be at most {widest} wide"
+}
+
+// The widest multiple of `step` that leaves the other stones enough, or 0 if none does.
+fn widest_keystone(design: Design, step: Exact) -> F64 {
+  unit = design.unit
+  too_wide = Exact(1_000_000).units / step.units  // No span is wider.
+  steps = last_that_fits(too_wide, count => {
+    ring.leaves_side_stones(design, unit.to_millimeters(step * count))
+  })
+
+  unit.to_millimeters(step * steps)
 }
 
 pub fn lost_stone(lost: LostStone, design: Design) -> Text {
@@ -46,12 +71,17 @@ fn fits(design: Design, mortar: F64) -> Bool {
 // which doesn't.
 fn thickest_mortar(design: Design) -> F64 {
   step = design.unit.size / 10.0.powi(design.unit.places)
-  var fitting = 0
-  var too_thick = (design.mortar / step).ceil().to_int() else panic("a thickness is limited")
-  while too_thick - fitting > 1 {
-    middle = (fitting + too_thick) / 2
-    if fits(design, F64(middle) * step) { fitting = middle } else { too_thick = middle }
+  too_thick = (design.mortar / step).ceil().to_int() else panic("a thickness is limited")
+  F64(last_that_fits(too_thick, count => fits(design, F64(count) * step))) * step
+}
+
+// Searches the numbers between 0 and `limit`, of which the lower ones fit. It's 0 if none does.
+fn last_that_fits(limit: Int, does_fit: fn(Int) -> Bool) -> Int {
+  var fitting = 0, too_many = limit
+  while too_many - fitting > 1 {
+    middle = (fitting + too_many) / 2
+    if does_fit(middle) { fitting = middle } else { too_many = middle }
   }
 
-  F64(fitting) * step
+  fitting
 }

@@ -1,5 +1,5 @@
-import ./samples { Sample, arch }
-import ./units { Exact }
+import ./design { Opening }
+import ./samples { KeyedSample, Sample, arch }
 
 // The last digit of a label in this unit, as NOTES.md gives it.
 table last_digit(unit: Unit) -> Exact {
@@ -9,12 +9,15 @@ table last_digit(unit: Unit) -> Exact {
 }
 
 // The number that the mason reads in the refusal, and would type next.
-fn suggested_mortar(design: Design) -> Exact {
-  reason = lost_stone(LostStone { position: 1 }, design)
-  (_, some(thickness)) = reason.cut_text("at most ") else panic("it suggests a thickness")
-  (number, symbol) = thickness.cut(' ')
-  expect symbol == design.unit.symbol
+fn number_after(words: Str, reason: Str, unit: Unit) -> Exact {
+  (_, some(rest)) = reason.cut_text(words) else panic("it suggests a length")
+  [number, symbol, ..] = rest.words().list() else panic("the length has a unit")
+  expect symbol == unit.symbol
   Exact.read(number) else panic("it's a number")
+}
+
+fn suggested_mortar(design: Design) -> Exact {
+  number_after("at most ", lost_stone(LostStone { position: 1 }, design), design.unit)
 }
 
 test "the suggested mortar fits, and the next thickness doesn't" (sample: Sample) {
@@ -35,4 +38,46 @@ test "the suggestion is the same however far over the limit the mortar was" {
   expect suggested_mortar(design) == 99.9
   expect suggested_mortar(Design { ..design, unit: :cm }) == 9.99
   expect suggested_mortar(Design { ..design, unit: :inch }) == 3.933
+}
+
+fn with_width(design: Design, width: Exact) -> Design {
+  Design { ..design, key_width: design.unit.to_millimeters(width) }
+}
+
+test "the suggested width works, and the next one doesn't" (sample: KeyedSample, unit: Unit) {
+  design = with_width(Design { ..sample.design(), unit }, 1_000_000)
+  reason = wrong_keystone(:too_wide, design)
+  if not reason.starts_with("the keystone") {
+    // No width works, so the arch is refused as it is with neither option.
+    expect ring.cut_stones(sample.design()) fails :too_wide
+    expect ring.cut_stones(design.with_plain_keystone()) fails LostStone { .. }
+    return
+  }
+
+  widest = number_after("at most ", reason, unit)
+  expect ring.cut_stones(with_width(design, widest + last_digit(unit))) fails :too_wide
+  expect widest == 0 or ring.leaves_side_stones(design, unit.to_millimeters(widest))
+
+  // A narrower keystone may have no inner edge of its own.
+  if unit.to_millimeters(widest) >= 0.2 {
+    expect ring.cut_stones(with_width(design, widest)) succeeds
+  }
+}
+
+// Each side's arc is 463.648 mm. A plain arch has 10.5 steps on it, and its keystone needs a step
+// to be 0.2 mm more than a joint. The other stones only need 0.1 mm, which leaves room for a
+// keystone.
+test "a width is suggested if one works, even though the plain arch is refused" {
+  plain = Design { ..arch(:pointed, 400, 400, 100, 21, 0), mortar: 43.98 }
+  expect ring.cut_stones(plain) fails LostStone { position: 11 }
+  widest = number_after("at most ", wrong_keystone(:too_wide, with_width(plain, 50)), :mm)
+  expect ring.cut_stones(with_width(plain, widest)) succeeds
+}
+
+// This is NOTES.md's open question.
+test "the widest keystone is rounded down even where that leaves nothing" {
+  opening = Opening.of(:pointed, 0.05, 1000, :mm)
+  design = Design { opening, depth: 1.0, stone_count: 3, mortar: 0.0, unit: :mm }
+  expect wrong_keystone(:too_wide, with_width(design, 1)).ends_with("at most 0.0 mm wide")
+  expect ring.cut_stones(with_width(design, 0.04)) succeeds
 }

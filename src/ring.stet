@@ -28,11 +28,12 @@ pub fn cut_stones(design: Design) -> List<Stone> {
     fail KeystoneProblem.wrong_count
   }
 
-  ring = Ring.of(design) else fail KeystoneProblem.too_wide
-  if design.key_width is not none {
-    if not ring.has_side_stones() { fail KeystoneProblem.too_wide }
-    if ring.cut(count / 2 + 1) is none { fail KeystoneProblem.too_narrow }
+  if design.key_width is some(width) {
+    if not leaves_side_stones(design, width) { fail KeystoneProblem.too_wide }
+    if not leaves_keystone(design, width) { fail KeystoneProblem.too_narrow }
   }
+
+  ring = Ring.of(design) else panic("the keystone fits")
 
   var stones = List<Stone>()
   for index in 0..count {
@@ -41,6 +42,22 @@ pub fn cut_stones(design: Design) -> List<Stone> {
   }
 
   stones
+}
+
+// Whether every other stone can be cut beside a keystone of this width.
+pub fn leaves_side_stones(design: Design, key_width: F64) -> Bool {
+  ring = Ring.of(Design { ..design.with_plain_keystone(), key_width }) else return false
+  for position in 1..=design.stone_count {
+    if position != design.key_position() and ring.cut(position) is none { return false }
+  }
+
+  true
+}
+
+// Whether a keystone of this width can itself be cut.
+pub fn leaves_keystone(design: Design, key_width: F64) -> Bool {
+  ring = Ring.of(Design { ..design.with_plain_keystone(), key_width }) else return false
+  ring.cut(design.key_position()) is not none
 }
 
 // `key_joint` is the angle of the keystone's right joint, if the keystone has a width of its own.
@@ -59,16 +76,6 @@ fn Ring.of(design: Design) -> Ring? {
   }
 
   Ring { arc, design, key_joint: corner - try arc.angle_across(design.mortar / 2.0, 0.0) }
-}
-
-// Whether every stone but the keystone can be cut.
-fn Ring.has_side_stones(self) -> Bool {
-  count = @design.stone_count
-  for position in 1..=count {
-    if position != count / 2 + 1 and @cut(position) is none { return false }
-  }
-
-  true
 }
 
 fn Ring.cut(self, position: Int) -> Stone? { Stone.of(try @stone_at(position)) }

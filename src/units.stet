@@ -28,6 +28,9 @@ pub fn Unit.to_millimeters(self, number: Exact) -> F64 {
   F64(number) * @size
 }
 
+// The last place of a label, as a number that the mason can type.
+pub fn Unit.last_place(self) -> Exact { Exact.units(10.pow(Exact.places - @places)) }
+
 // More than a float's error in a length, and less than the last place that the mason can type.
 const hair = 1e-7
 
@@ -42,6 +45,7 @@ pub fn Unit.in_full(self, millimeters: F64) -> Text {
   "{(millimeters / @size).to_fixed(7).without_trailing_zeros()} {@symbol}"
 }
 
+expect Unit.all.map(unit => unit.last_place()) == [0.1, 0.01, 0.001]
 expect Unit.mm.rounded(174.46) == "174.5 mm"
 expect Unit.cm.rounded(174.46) == "17.45 cm"
 expect Unit.inch.rounded(254.0) == "10.000 in"
