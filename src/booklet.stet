@@ -70,6 +70,10 @@ pub fn Booklet.page_count(self) -> Int { @last_page(@templates.size) }
 pub fn Booklet.notes(self) -> List<Text> {
   var lines: List<Text> = ["A {wording.arch_name(@design)}", wording.ring_name(@design)]
   lines += wording.setting_out(@design)
+  if @design.has_custom_keystone() {
+    lines.push(wording.keystone_order(@stones[@design.key_position() - 1], @design.unit))
+  }
+
   for run in wording.runs(@design) {
     (first, last) = (@last_page(run.first - 1) + 1, @last_page(run.last))
     pages = if first == last { "page {first}" } else { "pages {first} to {last}" }

@@ -213,3 +213,39 @@ test "if no width works, the arch is refused as with neither option" with scenar
     )
   })
 }
+
+test "a keystone with a width of its own is listed with its block" with scenarios {
+  with_tool(() => {
+    listing = """
+      A segmental arch, span 72 in, rise 12 in
+      13 stones, depth 10 in, mortar 0.375 in
+      Radius: 60.000 in inner, 70.000 in outer
+      Center: 48.000 in below the middle of the span
+      Supports: 53.13 degrees from level, 0.1875 in back from the radius through the span's end
+      Keystone: 8.000 in wide at the opening, from a block 9.396 in wide and 10.133 in high
+
+      Stones 1 to 6, all alike (pages 2 to 7)
+        inner arc 5.362 in, chord 5.360 in
+        outer arc 6.318 in, chord 6.316 in
+        left joint 10.000 in
+        right joint 10.000 in
+
+      Stone 7 (page 8)
+        inner arc 8.006 in, chord 8.000 in
+        outer arc 9.403 in, chord 9.396 in
+        left joint 10.000 in
+        right joint 10.000 in
+
+      Stones 8 to 13, all alike (pages 9 to 14)
+        inner arc 5.362 in, chord 5.360 in
+        outer arc 6.318 in, chord 6.316 in
+        left joint 10.000 in
+        right joint 10.000 in
+
+      Wrote 14 pages to arch.pdf. Print on a0 paper at 100%.
+
+      """
+    arguments = "segmental --span 72 --rise 12 --depth 10 --stones 13 --mortar 0.375 --key-width 8 --unit inch --paper a0"
+    expect run_command(arguments) == CommandResult { stdout: listing }
+  })
+}

@@ -1,7 +1,8 @@
 // How an arch and its stones are described, in the terminal and on paper.
 import ./arc { Arc }
 import ./design { Design }
-import ./stone { Edge }
+import ./plane { Rectangle }
+import ./stone { Edge, Stone }
 import ./units { Unit }
 
 pub fn arch_name(design: Design) -> Text {
@@ -89,4 +90,11 @@ pub fn setting_out(design: Design) -> List<Text> {
   }
 
   [radii, centers, "Supports: {supports}"]
+}
+
+// What to order for a keystone, which is measured as it stands in the arch.
+pub fn keystone_order(keystone: Stone, unit: Unit) -> Text {
+  size = Rectangle.around(keystone.outline()).size()
+  block = "a block {unit.rounded(size.x)} wide and {unit.rounded(size.y)} high"
+  "Keystone: {unit.rounded(keystone.base().length())} wide at the opening, from {block}"
 }

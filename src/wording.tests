@@ -53,3 +53,24 @@ test "the setting-out notes of arches with 3-4-5 triangles in them" {
     "Supports: level, 5 mm below the springing line",
   ]
 }
+
+test "the keystone fits its block, and no smaller one" (sample: KeyedSample, unit: Unit) {
+  design = sample.design()
+  stones = ring.cut_stones(design) catch _ { return }
+  keystone = stones[stones.size / 2]
+  numbers = keystone_order(keystone, unit).words().filter_map(word => word.to_float())
+  [width, block_width, block_height] =
+    numbers.map(number => number * unit.size) else panic("it gives three lengths")
+
+  places = keystone.outline()
+    .flat_map(curve => List.filled_by(21, step => curve.point_at(F64(step) / 20.0)))
+  rounding = unit.size / 10.0.powi(unit.places) / 2.0 + 1e-5
+  expect width.is_near(design.key_width else keystone.base().x, rounding)
+  expect block_width.is_near(spread(places.map(place => place.x)), rounding)
+  expect block_height.is_near(spread(places.map(place => place.y)), rounding)
+}
+
+fn spread(numbers: [F64]) -> F64 {
+  sorted = numbers.sorted_by(number => number)
+  sorted[sorted.size - 1] - sorted[0]
+}
