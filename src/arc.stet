@@ -7,7 +7,7 @@
 part proofs/arc
 
 import ./design { Opening }
-import ./plane { Point, point }
+import ./plane { Point, point, turned }
 
 pub type Arc {
   pub readonly springing: Point,
@@ -80,6 +80,9 @@ pub fn Arc.point_at(self, angle: F64, depth: F64) -> Point {
   along = (@radius + depth) * angle.sin()
   @springing + point(across, along).rotate(@outward)
 }
+
+// The unit vector away from the center.
+pub fn Arc.outward_at(self, angle: F64) -> Point { turned(@outward, angle) }
 
 // The angle between a line through the center and a parallel line that's `distance` away, where
 // they cross this depth. It's none if the parallel line misses the circle.

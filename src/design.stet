@@ -17,14 +17,17 @@ pub data Design {
   mortar: F64,
   unit: Unit,
   key_width: F64? = none,  // Between the keystone's lowest corners, with the mortar off.
+  key_depth: F64? = none,  // From the crown of the opening up to the keystone's flat top.
 }
 
-pub fn Design.has_custom_keystone(self) -> Bool { @key_width is not none }
+pub fn Design.has_custom_keystone(self) -> Bool { @key_width is not none or @key_depth is not none }
 
 // Positions count from 1, and an arch only has a keystone if its count is odd.
 pub fn Design.key_position(self) -> Int { @stone_count / 2 + 1 }
 
-pub fn Design.with_plain_keystone(self) -> Design { Design { ..self, key_width: none } }
+pub fn Design.with_plain_keystone(self) -> Design {
+  Design { ..self, key_width: none, key_depth: none }
+}
 
 pub type ShapeProblem = no_rise | rise_is_not_half | rise_too_high | rise_too_low
 

@@ -18,6 +18,7 @@ data Options {
   stones: StoneCount,  // how many stones make the ring
   mortar: Thickness,   // the thickness of each joint, which may be 0
   key_width: Length?,  // the keystone's width between its lowest corners, with the mortar off
+  key_depth: Length?,  // gives the keystone a flat top, this far above the crown of the opening
   unit: Unit = :mm,    // the unit of every length, here and on the drawings
   paper: Paper = :a4,  // the size of the sheets
   out: cli.File?,      // the PDF to write (arch.pdf by default)
@@ -30,6 +31,7 @@ Options is cli.Cli {
   depth as "--depth LENGTH",
   mortar as "--mortar LENGTH",
   key_width as "--key-width LENGTH",
+  key_depth as "--key-depth LENGTH",
   unit as "--unit",
   paper as "--paper",
   out as "-o --out"
@@ -49,6 +51,7 @@ spec fn is_asked_for(design: Design, options: Options) -> Bool {
     and design.stone_count == options.stones
     and design.unit == unit
     and is_converted(design.key_width, options.key_width, unit)
+    and is_converted(design.key_depth, options.key_depth, unit)
 }
 
 spec fn is_converted(millimeters: F64?, given: Length?, unit: Unit) -> Bool {
@@ -115,6 +118,7 @@ fn main() -> u8 {
     mortar: unit.to_millimeters(options.mortar),
     unit,
     key_width: options.key_width.map(width => unit.to_millimeters(width)),
+    key_depth: options.key_depth.map(depth => unit.to_millimeters(depth)),
   }
 
   stones = ring.cut_stones(design) catch e {

@@ -104,6 +104,8 @@ test "the ring's numbers are checked too" with scenarios {
     ("--mortar", "-1"),
     ("--key-width", "0"),
     ("--key-width", "1000001"),
+    ("--key-depth", "0"),
+    ("--key-depth", "1000001"),
   )
   with_tool(() => {
     outcome = run_command("semicircular --span 1200 {ring_options} {option} {value}")
@@ -153,7 +155,7 @@ test "a length that's halfway between two labels gets the same one everywhere" w
 
 test "a keystone needs an odd count, whatever else is wrong with it" with scenarios {
   stones = each(1, 2, 10)
-  keystone = each("--key-width 260", "--key-width 5000")
+  keystone = each("--key-width 260", "--key-width 5000", "--key-depth 350", "--key-depth 0.01")
   mortar = each(10, 5000)
   with_tool(
     () => expect_refusal(
@@ -189,7 +191,7 @@ test "a keystone that's too narrow isn't blamed on the mortar" with scenarios {
 
 test "a keystone that would swallow the others is refused, with the widest that wouldn't"
     with scenarios {
-  width = each("1126.2", "1200", "1000000")
+  width = each("1126.2", "1200", "1000000", "1200 --key-depth 0.01")
   with_tool(() => {
     arch = "segmental --span 1200 --rise 200 {ring_options} --paper a0"
     expect_refusal(
@@ -201,7 +203,8 @@ test "a keystone that would swallow the others is refused, with the widest that 
 }
 
 test "if no width works, the arch is refused as with neither option" with scenarios {
-  keystone = each("", " --key-width 40", " --key-width 0.01", " --key-width 300")
+  width = each("", " --key-width 40", " --key-width 0.01", " --key-width 300")
+  keystone = width + each("", " --key-depth 1", " --key-depth 150")
   with_tool(() => {
     expect_refusal(
       "semicircular --span 300 --depth 100 --stones 21 --mortar 30 --paper a0{keystone}",
@@ -247,5 +250,140 @@ test "a keystone with a width of its own is listed with its block" with scenario
       """
     arguments = "segmental --span 72 --rise 12 --depth 10 --stones 13 --mortar 0.375 --key-width 8 --unit inch --paper a0"
     expect run_command(arguments) == CommandResult { stdout: listing }
+  })
+}
+
+test "a wide keystone with a flat top" with scenarios {
+  with_tool(() => {
+    listing = """
+      A semicircular arch, span 1200 mm, rise 600 mm
+      9 stones, depth 250 mm, mortar 10 mm
+      Radius: 600.0 mm inner, 850.0 mm outer
+      Center: the middle of the span, on the springing line
+      Supports: level, 5 mm below the springing line
+      Keystone: 260.0 mm wide at the opening, from a block 428.1 mm wide and 364.3 mm high
+
+      Stones 1 to 4, all alike (pages 2 to 5)
+        inner arc 191.6 mm, chord 190.8 mm
+        outer arc 275.6 mm, chord 274.4 mm
+        left joint 250.0 mm
+        right joint 250.0 mm
+
+      Stone 5 (page 6)
+        inner arc 262.1 mm, chord 260.0 mm
+        top 428.1 mm
+        left joint 373.8 mm
+        right joint 373.8 mm
+
+      Stones 6 to 9, all alike (pages 7 to 10)
+        inner arc 191.6 mm, chord 190.8 mm
+        outer arc 275.6 mm, chord 274.4 mm
+        left joint 250.0 mm
+        right joint 250.0 mm
+
+      Wrote 10 pages to arch.pdf. Print on a0 paper at 100%.
+
+      """
+    arguments = "semicircular --span 1200 --depth 250 --stones 9 --mortar 10 --key-width 260 --key-depth 350 --paper a0"
+    expect run_command(arguments) == CommandResult { stdout: listing }
+  })
+}
+
+test "a pointed keystone with a flat top, which is shallower than the ring" with scenarios {
+  with_tool(() => {
+    listing = """
+      A pointed arch, span 1200 mm, rise 1000 mm
+      9 stones, depth 250 mm, mortar 10 mm
+      Radius: 1133.3 mm inner, 1383.3 mm outer
+      Centers: on the springing line, each 533.3 mm past the middle of the span
+      Supports: level, 5 mm below the springing line
+      Keystone: 223.7 mm wide at the opening, from a block 598.7 mm wide and 268.2 mm high
+
+      Stones 1 to 4, all alike (pages 2 to 5)
+        inner arc 262.2 mm, chord 261.6 mm
+        outer arc 322.3 mm, chord 321.5 mm
+        left joint 250.0 mm
+        right joint 250.0 mm
+
+      Stone 5 (page 6)
+        left inner arc 131.1 mm, chord 131.0 mm
+        right inner arc 131.1 mm, chord 131.0 mm
+        top 598.7 mm
+        left joint 327.3 mm
+        right joint 327.3 mm
+
+      Stones 6 to 9, all alike (pages 7 to 10)
+        inner arc 262.2 mm, chord 261.6 mm
+        outer arc 322.3 mm, chord 321.5 mm
+        left joint 250.0 mm
+        right joint 250.0 mm
+
+      Wrote 10 pages to arch.pdf. Print on a0 paper at 100%.
+
+      """
+    arguments = "pointed --span 1200 --rise 1000 --depth 250 --stones 9 --mortar 10 --key-depth 200 --paper a0"
+    expect run_command(arguments) == CommandResult { stdout: listing }
+  })
+}
+
+test "a keystone that's just deep enough" with scenarios {
+  with_tool(() => {
+    listing = """
+      A semicircular arch, span 60 cm, rise 30 cm
+      3 stones, depth 15 cm, mortar 1 cm
+      Radius: 30.00 cm inner, 45.00 cm outer
+      Center: the middle of the span, on the springing line
+      Supports: level, 0.5 cm below the springing line
+      Keystone: 20.00 cm wide at the opening, from a block 30.48 cm wide and 14.07 cm high
+
+      Stone 1 (page 2)
+        inner arc 35.43 cm, chord 33.41 cm
+        outer arc 53.64 cm, chord 50.52 cm
+        left joint 15.00 cm
+        right joint 15.00 cm
+
+      Stone 2 (page 3)
+        inner arc 20.39 cm, chord 20.00 cm
+        top 30.48 cm
+        left joint 15.01 cm
+        right joint 15.01 cm
+
+      Stone 3 (page 4)
+        inner arc 35.43 cm, chord 33.41 cm
+        outer arc 53.64 cm, chord 50.52 cm
+        left joint 15.00 cm
+        right joint 15.00 cm
+
+      Wrote 4 pages to arch.pdf. Print on a0 paper at 100%.
+
+      """
+    arguments = "semicircular --span 60 --depth 15 --stones 3 --mortar 1 --key-width 20 --key-depth 12.35 --unit cm --paper a0"
+    expect run_command(arguments) == CommandResult { stdout: listing }
+  })
+}
+
+test "a keystone that's too shallow is refused, with the least depth that isn't" with scenarios {
+  with_tool(
+    () => expect_refusal(
+      "semicircular --span 60 --depth 15 --stones 3 --mortar 1 --key-width 20 --key-depth 12.3 --unit cm --paper a0",
+      "the keystone has to be at least 12.35 cm deep",
+    )
+  )
+}
+
+// These joints lean so far that their outer ends are below the crown.
+test "a keystone is at least 0.1 mm deep, however long its joints are" with scenarios {
+  (unit, too_shallow, least, symbol) = each(
+    ("mm", "0.099999", "0.1", "mm"),
+    ("cm", "0.009999", "0.01", "cm"),
+    ("inch", "0.003937", "0.004", "in"),
+  )
+  with_tool(() => {
+    arch = "semicircular --span 40 --depth 1 --stones 3 --mortar 0 --unit {unit}"
+    expect_refusal(
+      "{arch} --key-depth {too_shallow}",
+      "the keystone has to be at least {least} {symbol} deep",
+    )
+    expect run_command("{arch} --key-depth {least}").exit_code == 0
   })
 }

@@ -26,6 +26,8 @@ pub fn wrong_keystone(problem: KeystoneProblem, design: Design) -> Text {
     :wrong_count => "a keystone needs an odd number of stones, 3 or more"
     :too_wide => wide_keystone(design)
     :too_narrow => too_small
+    :too_shallow =>
+      "the keystone has to be at least {design.unit.rounded(shallowest_keystone(design))} deep"
   }
 }
 
@@ -54,6 +56,10 @@ fn widest_keystone(design: Design, step: Exact) -> F64 {
   unit.to_millimeters(step * steps)
 }
 
+fn shallowest_keystone(design: Design) -> F64 {
+  design.unit.to_millimeters(design.unit.round_up(ring.least_key_depth(design)))
+}
+
 pub fn lost_stone(lost: LostStone, design: Design) -> Text {
   if not fits(design, 0.0) { return too_small }
 
@@ -63,7 +69,7 @@ pub fn lost_stone(lost: LostStone, design: Design) -> Text {
 }
 
 fn fits(design: Design, mortar: F64) -> Bool {
-  _ = ring.cut_stones(Design { ..design, mortar }) catch _ { return false }
+  _ = ring.cut_stones(Design { ..design.with_plain_keystone(), mortar }) catch _ { return false }
   true
 }
 

@@ -45,11 +45,14 @@ fn with_width(design: Design, width: Exact) -> Design {
 }
 
 test "the suggested width works, and the next one doesn't" (sample: KeyedSample, unit: Unit) {
-  design = with_width(Design { ..sample.design(), unit }, 1_000_000)
+  design = with_width(Design { ..sample.design(), unit, key_depth: none }, 1_000_000)
   reason = wrong_keystone(:too_wide, design)
   if not reason.starts_with("the keystone") {
     // No width works, so the arch is refused as it is with neither option.
-    expect ring.cut_stones(sample.design()) fails :too_wide
+    if sample.percent_of_span is not none {
+      expect ring.cut_stones(sample.design()) fails :too_wide
+    }
+
     expect ring.cut_stones(design.with_plain_keystone()) fails LostStone { .. }
     return
   }
@@ -80,4 +83,25 @@ test "the widest keystone is rounded down even where that leaves nothing" {
   design = Design { opening, depth: 1.0, stone_count: 3, mortar: 0.0, unit: :mm }
   expect wrong_keystone(:too_wide, with_width(design, 1)).ends_with("at most 0.0 mm wide")
   expect ring.cut_stones(with_width(design, 0.04)) succeeds
+}
+
+fn with_depth(design: Design, depth: Exact) -> Design {
+  Design { ..design, key_depth: design.unit.to_millimeters(depth) }
+}
+
+test "the suggested depth works, and the one before doesn't" (sample: KeyedSample, unit: Unit) {
+  design = Design { ..sample.design(), unit, key_depth: none }
+  _ = ring.cut_stones(design) catch _ { return }
+
+  least = number_after("at least ", wrong_keystone(:too_shallow, with_depth(design, 0.001)), unit)
+  expect ring.cut_stones(with_depth(design, least)) succeeds
+  expect ring.cut_stones(with_depth(design, least - last_digit(unit))) fails :too_shallow
+}
+
+// The joint rises 4 in 5, so the neighbor's outer corner is a whole number above the crown.
+test "a least depth that a label can show isn't rounded up any further" {
+  scale = each(1..=40)
+  plain = arch(:semicircular, 10 * scale, 5 * scale, 5 * scale, 3, 0)
+  design = with_depth(with_width(plain, Exact(6 * scale)), 0.1)
+  expect number_after("at least ", wrong_keystone(:too_shallow, design), :mm) == Exact(3 * scale)
 }

@@ -8,16 +8,17 @@
 // joint.
 //
 // A keystone with a width of its own fixes the two joints beside it, and the steps are then equal
-// from there down to each springing.
+// from there down to each springing. One with a depth of its own has a flat top, and the same
+// joints as it would without.
 import ./arc { Arc }
 import ./design { Design }
-import ./plane { Curve }
+import ./plane { Curve, point }
 import ./stone { Edge, Stone }
 
 // The mortar leaves nothing of this stone's inner edge, or an edge is too short to cut anyway.
 pub data LostStone { position: Int }
 
-pub type KeystoneProblem = wrong_count | too_wide | too_narrow
+pub type KeystoneProblem = wrong_count | too_wide | too_narrow | too_shallow
 
 // Returns the stones where they stand in the arch, from left to right. Positions count from 1.
 pub fn cut_stones(design: Design) -> List<Stone> {
@@ -41,7 +42,21 @@ pub fn cut_stones(design: Design) -> List<Stone> {
     stones.push(ring.cut(position) else fail LostStone { position })
   }
 
+  if design.key_depth is some(depth) {
+    if depth < least_key_depth(design) { fail KeystoneProblem.too_shallow }
+    edit keystone = stones[design.key_position() - 1]
+    keystone = Stone.of(ring.with_flat_top(keystone, depth)) else panic("it's deep enough")
+  }
+
   stones
+}
+
+// The depth at which the keystone's joints are as long as its neighbors', or 0.1 mm if that's more.
+// It's a hair under, so that rounding can't refuse exactly that depth.
+pub fn least_key_depth(design: Design) -> F64 {
+  ring = Ring.of(Design { ..design, key_depth: none }) else panic("the keystone fits")
+  face = ring.face(design.stone_count / 2, design.mortar / 2.0) else panic("it has been cut")
+  max(ring.arc.point_at(face.outer, design.depth).y - design.opening.rise, 0.1) - 1e-7
 }
 
 // Whether every other stone can be cut beside a keystone of this width.
@@ -130,6 +145,21 @@ fn Ring.pointed_keystone(self, joint: Int) -> List<Edge>? {
   [face, outer, _middle, inner] = half else panic("an outline has four edges")
   right_half = [Edge { ..inner, side: :inner_right }, face, Edge { ..outer, side: :outer_right }]
   right_half + mirror_image(right_half)
+}
+
+// The keystone, with its joint faces run straight on to a level top that's `depth` above the crown.
+fn Ring.with_flat_top(self, keystone: Stone, depth: F64) -> List<Edge> {
+  corner = keystone.curve_on(:right_joint).from
+  outward = @arc.outward_at(@joint_angle(@design.stone_count / 2))
+  level = @design.opening.rise + depth
+  reach = corner.x + (level - corner.y) * outward.x / outward.y
+  face = Edge { side: :right_joint, curve: Curve { from: corner, to: point(reach, level) } }
+  top = Edge { side: :top, curve: Curve { from: point(reach, level), to: point(-reach, level) } }
+  keystone.edges.flat_map(edge => match edge.side {
+    :right_joint => [face, top, face.mirrored()]
+    :inner | :inner_left | :inner_right => [edge]
+    :outer | :outer_left | :outer_right | :top | :left_joint => List<Edge>()
+  })
 }
 
 // The stone between this joint and the next one.

@@ -73,6 +73,7 @@ fn expect_in_place(design: Design, position: Int, stone: Stone) {
       error = match edge.side {
         :inner | :inner_left | :inner_right => depth_of(design, place)
         :outer | :outer_left | :outer_right => depth_of(design, place) - design.depth
+        :top => place.y - design.opening.rise - (design.key_depth else panic("it's flat"))
         :left_joint => from_left - design.mortar / 2.0
         :right_joint => from_right - design.mortar / 2.0
       }
@@ -122,6 +123,18 @@ fn keystone_problem(design: Design) -> KeystoneProblem? {
     if not has_room(design, design.stone_count / 2 + 1) { return :too_narrow }
   }
 
+  if design.key_depth is some(depth) {
+    // Each face starts level with its neighbor's, along the center line.
+    joint = design.stone_count / 2
+    (radius, half) = (right_circle(design).radius, design.mortar / 2.0)
+    neighbors = ((radius + design.depth).powi(2) - half * half).sqrt()
+      - (radius * radius - half * half).sqrt()
+    height = design.opening.rise + depth - inner_corner(design, joint, -half).y
+    if depth < 0.1 or height / center_line(design, joint).direction.y < neighbors - tolerance {
+      return :too_shallow
+    }
+  }
+
   none
 }
 
@@ -136,6 +149,8 @@ fn expect_true_to_the_spec(design: Design) {
   }
 
   expect keystone_problem(design) is none
+  expect stones[stones.size / 2].edges.any(edge => edge.side == :top)
+    == (design.key_depth is not none)
   if design.key_width is some(width) {
     corners = stones[stones.size / 2].edges.map(edge => edge.curve.from).sorted_by(at => at.y)
     expect (corners[0] - corners[1]).length().is_near(width, tolerance)
@@ -156,14 +171,19 @@ test "a custom keystone is as asked, and keeps the opening and the joints" (samp
   expect_true_to_the_spec(sample.design())
 }
 
-test "everyday arches with a narrow or a wide keystone" {
+test "everyday arches with a narrow or a wide keystone, flat-topped or not" {
   stones = each(3, 9)
   plain = each(
     arch(:semicircular, 1200, 600, 250, stones, 10),
     arch(:segmental, 1200, 200, 250, stones, 10),
     arch(:pointed, 1200, 1000, 250, stones, 10),
   )
-  design = Design { ..plain, key_width: each(0.2, 5.0, 260.0, 1100.0) }
+  design = Design {
+    ..plain,
+    key_width: each(0.2, 5.0, 260.0, 1100.0),
+    key_depth: each(none, 250.0, 900.0),
+  }
+
   expect cut_stones(design).size == stones
   expect_true_to_the_spec(design)
 }
@@ -227,5 +247,19 @@ test "a stone is lost as soon as its inner edge is under 0.1 mm, and it's the on
   }
 
   expect_true_to_the_spec(last_good)
+  expect_true_to_the_spec(design)
+}
+
+// The joint rises 4 in 5, so the neighbor's outer corner is 750 * 4 / 5 above the center.
+test "a keystone's joints may be exactly as long as its neighbors'" {
+  design = Design { ..arch(:semicircular, 1000, 500, 250, 5, 0), key_width: 600.0 }
+  keystone = cut_stones(Design { ..design, key_depth: 100.0 })[2]
+  expect keystone.length_of(:left_joint).is_near(250.0, tolerance)
+  expect cut_stones(Design { ..design, key_depth: 99.999999 }) fails :too_shallow
+}
+
+test "mortar that's as thick as the span leaves no room beside a keystone" {
+  design = Design { ..arch(:semicircular, 2, 1, 1, 3, 2), key_width: 0.02 }
+  expect cut_stones(design) fails :too_wide
   expect_true_to_the_spec(design)
 }

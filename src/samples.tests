@@ -41,13 +41,19 @@ type SideStones = Int where 1 <= it <= 12
 type Percent = Int where 1 <= it <= 105
 
 // A generated arch with an odd count and a custom keystone, which may not fit.
-pub data KeyedSample { arch: Sample, per_side: SideStones, percent_of_span: Percent }
+pub data KeyedSample {
+  arch: Sample,
+  per_side: SideStones,
+  percent_of_span: Percent?,
+  key_depth: Dimension?,
+} where percent_of_span is not none or key_depth is not none
 
 pub fn KeyedSample.design(self) -> Design {
   plain = @arch.design()
   Design {
     ..plain,
     stone_count: 2 * @per_side + 1,
-    key_width: plain.opening.span * F64(@percent_of_span) / 100.0,
+    key_width: @percent_of_span.map(percent => plain.opening.span * F64(percent) / 100.0),
+    key_depth: @key_depth.map(depth => F64(depth)),
   }
 }

@@ -2,7 +2,7 @@
 import ./plane { Curve, Point }
 
 // Left and right are as seen from the front, with the stone's inner edge at the bottom. A pointed
-// arch's keystone has a left and a right half of each arc.
+// arch's keystone has a left and a right half of each arc. A flat top takes the outer arcs' place.
 pub table Side | label: Str        | mirrored: Side {
   inner        | "inner arc"       | :inner
   inner_left   | "left inner arc"  | :inner_right
@@ -10,6 +10,7 @@ pub table Side | label: Str        | mirrored: Side {
   outer        | "outer arc"       | :outer
   outer_left   | "left outer arc"  | :outer_right
   outer_right  | "right outer arc" | :outer_left
+  top          | "top"             | :top
   left_joint   | "left joint"      | :right_joint
   right_joint  | "right joint"     | :left_joint
 }
@@ -43,9 +44,11 @@ pub fn Stone.base(self) -> Point { @curve_on(:right_joint).from - @curve_on(:lef
 
 // Halfway from the middle of the inner edge to the middle of the outer one.
 pub fn Stone.middle(self) -> Point {
-  if @edges.any(edge => edge.side == :inner) {
-    @curve_on(:inner).point_at(0.5).mix(@curve_on(:outer).point_at(0.5), 0.5)
-  } else {
-    @curve_on(:inner_right).from.mix(@curve_on(:outer_right).to, 0.5)
-  }
+  inner = @halfway_along(:inner) else @curve_on(:inner_right).from
+  outer = @halfway_along(:outer) else @halfway_along(:top) else @curve_on(:outer_right).to
+  inner.mix(outer, 0.5)
+}
+
+fn Stone.halfway_along(self, side: Side) -> Point? {
+  (try @edges.first_where(edge => edge.side == side)).curve.point_at(0.5)
 }

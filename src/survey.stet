@@ -24,7 +24,8 @@ pub fn is_true_to(design: Design, stones: [Stone]) -> Bool {
     if not is_true_joint(design, stones, joint) { return false }
   }
 
-  has_key_width(design, stones[stones.size / 2])
+  keystone = stones[stones.size / 2]
+  has_key_width(design, keystone) and has_key_depth(design, keystone)
 }
 
 // Rule 7: the keystone's lowest corners are half its width to each side of the middle.
@@ -34,12 +35,27 @@ fn has_key_width(design: Design, keystone: Stone) -> Bool {
     and is_zero(keystone.curve_on(:left_joint).to.x + width / 2.0)
 }
 
+// Rule 7: the keystone's top is level, and its depth above the crown.
+fn has_key_depth(design: Design, keystone: Stone) -> Bool {
+  depth = design.key_depth else return true
+  top = keystone.edges.first_where(edge => edge.side == :top) else return false
+  [top.curve.from, top.curve.to].all(end => is_zero(end.y - design.opening.rise - depth))
+}
+
 // The stone has each of its edges once, and they join up.
 fn is_whole(design: Design, index: Int, stone: Stone) -> Bool {
-  sides: List<Side> = if has_point(design, index) {
-    [:right_joint, :outer_right, :outer_left, :left_joint, :inner_left, :inner_right]
-  } else {
-    [:right_joint, :outer, :left_joint, :inner]
+  sides: List<Side> = match (has_point(design, index), has_flat_top(design, index)) {
+    (false, false) => [:right_joint, :outer, :left_joint, :inner]
+    (false, true) => [:right_joint, :top, :left_joint, :inner]
+    (true, false) => [
+      :right_joint,
+      :outer_right,
+      :outer_left,
+      :left_joint,
+      :inner_left,
+      :inner_right,
+    ]
+    (true, true) => [:right_joint, :top, :left_joint, :inner_left, :inner_right]
   }
 
   if stone.edges.size != sides.size { return false }
@@ -53,6 +69,10 @@ fn is_whole(design: Design, index: Int, stone: Stone) -> Bool {
 
 fn has_point(design: Design, index: Int) -> Bool {
   design.opening.shape == :pointed and 2 * index + 1 == design.stone_count
+}
+
+fn has_flat_top(design: Design, index: Int) -> Bool {
+  design.key_depth is not none and 2 * index + 1 == design.stone_count
 }
 
 // Rule 1: the inner edge is on the curve through the span's end and the crown, and the outer edge
@@ -69,7 +89,7 @@ fn follows_the_curve(design: Design, index: Int, stone: Stone) -> Bool {
     :outer => own.has_arc(edge.curve, design.depth)
     :outer_left => left.has_arc(edge.curve, design.depth)
     :outer_right => right.has_arc(edge.curve, design.depth)
-    :left_joint | :right_joint => edge.curve.is_straight()
+    :top | :left_joint | :right_joint => edge.curve.is_straight()
   })
 }
 
@@ -92,8 +112,12 @@ fn center_line(design: Design, stones: [Stone], joint: Int) -> Line {
     return Line { through: point(0.0, 0.0), outward: point(0.0, 1.0) }
   }
 
-  outer_corner = stones[joint - 1].curve_on(:right_joint).to
-  circle.radius_through(outer_corner.mix(stones[joint].curve_on(:left_joint).from, 0.5))
+  // A flat-topped keystone's face runs on past its neighbor's, so go only as far as they both do.
+  left = stones[joint - 1].curve_on(:right_joint)
+  right = stones[joint].curve_on(:left_joint).backward()
+  shared = min(left.chord(), right.chord())
+  on_left = left.from.mix(left.to, shared / left.chord())
+  circle.radius_through(on_left.mix(right.from.mix(right.to, shared / right.chord()), 0.5))
 }
 
 // This is false for NaN.

@@ -23,15 +23,28 @@ fn plain_arches(counts: [Int]) -> List<Design> {
 }
 
 fn keyed_arches() -> List<Design> {
-  plain_arches([5]).map(design => Design { ..design, key_width: 260.0 })
+  plain_arches([5]).flat_map(design => [
+    Design { ..design, key_width: 260.0 },
+    Design { ..design, key_depth: 350.0 },
+    Design { ..design, key_width: 260.0, key_depth: 350.0 },
+  ])
 }
 
 fn everyday_arches() -> List<Design> { plain_arches([1, 2, 5, 6]) + keyed_arches() }
 
 test "a keystone of another width doesn't pass" {
   key_width: F64? = each(259.99, 260.01, none)
-  for design in keyed_arches() {
+  for design in keyed_arches().filter(keyed => keyed.key_width is not none) {
     expect not is_true_to(design, ring.cut_stones(Design { ..design, key_width }))
+  }
+}
+
+test "a keystone of another depth doesn't pass" {
+  key_depth: F64? = each(349.99, 350.01, none)
+  for design in keyed_arches().filter(keyed => keyed.key_depth is not none) {
+    other = Design { ..design, key_depth }
+    expect not is_true_to(design, ring.cut_stones(other))
+    expect not is_true_to(other, ring.cut_stones(design))
   }
 }
 

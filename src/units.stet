@@ -31,6 +31,15 @@ pub fn Unit.to_millimeters(self, number: Exact) -> F64 {
 // The last place of a label, as a number that the mason can type.
 pub fn Unit.last_place(self) -> Exact { Exact.units(10.pow(Exact.places - @places)) }
 
+// The shortest length that a label can show and that's at least this long.
+pub fn Unit.round_up(self, millimeters: F64) -> Exact {
+  step = @last_place()
+  var length = step
+    * ((millimeters / @to_millimeters(step)).floor().to_int() else panic("a length is limited"))
+  while @to_millimeters(length) < millimeters { length += step }
+  length
+}
+
 // More than a float's error in a length, and less than the last place that the mason can type.
 const hair = 1e-7
 
@@ -46,6 +55,8 @@ pub fn Unit.in_full(self, millimeters: F64) -> Text {
 }
 
 expect Unit.all.map(unit => unit.last_place()) == [0.1, 0.01, 0.001]
+expect Unit.cm.round_up(123.41) == 12.35
+expect Unit.mm.round_up(100.0) == 100
 expect Unit.mm.rounded(174.46) == "174.5 mm"
 expect Unit.cm.rounded(174.46) == "17.45 cm"
 expect Unit.inch.rounded(254.0) == "10.000 in"
