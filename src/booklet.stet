@@ -12,7 +12,8 @@ import ./wording
 // A hundred reams. More than that is a mistyped length, which could otherwise fill the memory.
 pub const max_sheets = 50_000
 
-pub data TooManySheets { needed: Int }
+// `needed` is none if there are too many to count.
+pub data TooManySheets { needed: Int? }
 
 pub type Booklet {
   pub readonly design: Design,
@@ -35,7 +36,11 @@ pub fn Booklet.of(design: Design, take stones: List<Stone>, paper: Paper) -> Boo
   }
 
   // Only an arch that's over the limit is refused.
-  claim fails == ((old stones).sum(stone => sheets_for(stone, paper)) > 50_000)
+  claim fails
+    == ((old stones).any(stone => is_vast(stone))
+      or (old stones).sum(stone => sheets_for(stone, paper)) > 50_000)
+
+  if stones.any(stone => is_vast(stone)) { fail TooManySheets { needed: none } }
 
   var templates = List<Template>(), needed = 0
   for done, stone in stones {
@@ -56,6 +61,10 @@ pub fn Booklet.of(design: Design, take stones: List<Stone>, paper: Paper) -> Boo
 
   Booklet { design, paper, stones, templates }
 }
+
+// Joints that are almost level run a very long way to reach a flat top, which can then be too wide
+// for a grid. An edge of this length would already take billions of sheets.
+fn is_vast(stone: Stone) -> Bool { stone.edges.any(edge => edge.curve.chord() > 1e14) }
 
 fn sheets_for(stone: Stone, paper: Paper) -> Int { Template.of(stone, paper).grid.sheet_count() }
 

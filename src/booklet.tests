@@ -1,6 +1,6 @@
 import ./design { Opening, Shape }
 import ./ring
-import ./samples { Sample, arch }
+import ./samples { KeyedSample, Sample, arch }
 import ./units { Exact, Length, Unit }
 
 test "the notes send the mason to the right pages" {
@@ -57,6 +57,45 @@ test "an arch of any proportions is drawn or refused, without a crash" (
   }
 }
 
+type SideStones = Int where 1 <= it <= 3
+
+// The width is measured from nothing or from the span, since both ends are hard on the arithmetic.
+test "a keystone of any proportions is drawn or refused, without a crash" (
+  span: AnyNumber,
+  rise: AnyNumber,
+  depth: AnyNumber,
+  mortar: AnyNumber?,
+  width: AnyNumber,
+  key_depth: AnyNumber,
+  per_side: SideStones,
+  unit: Unit,
+) {
+  for shape in Shape.all {
+    height: Exact? = if shape == :semicircular { none } else { rise.value() }
+    opening = Opening.of(shape, span.value(), height, unit) catch _ { continue }
+    for key_width in [none, Length.of(width.value()), Length.of(span.value() - width.value())] {
+      var design = Design {
+        opening,
+        depth: unit.to_millimeters(depth.value()),
+        stone_count: 2 * per_side + 1,
+        mortar: unit.to_millimeters(mortar?.value() else 0),
+        unit,
+        key_width: key_width.map(length => unit.to_millimeters(length)),
+      }
+
+      _ = ring.cut_stones(design) catch _ { continue }
+      for flat_top in [none, ring.least_key_depth(design), unit.to_millimeters(key_depth.value())] {
+        design.key_depth = flat_top
+        stones = ring.cut_stones(design) catch _ { continue }
+        booklet = Booklet.of(design, stones, :a0) catch _ { continue }
+        if booklet.page_count() <= 30 {
+          expect booklet.pdf().count("/Type /Page ") == booklet.page_count()
+        }
+      }
+    }
+  }
+}
+
 // The survey panics if it finds a fault, so rounding mustn't look like one. It's worst where the
 // arch is huge or almost a semicircle, and the mortar is as thick as it can be.
 test "an arch on the edge of being refused passes its survey" (
@@ -105,13 +144,24 @@ test "every template is labeled as the cutting list says" (sample: Sample, unit:
     Design { ..sample.design(), unit },
     Design { ..sample.design(), unit, depth: halfway, mortar: 0.0 },
   ] {
-    stones = ring.cut_stones(design) catch _ { continue }
-    booklet = Booklet.of(design, stones, :a0) catch _ { continue }
-    for run in wording.runs(design) {
-      listed = wording.edge_lines(booklet.stones[run.first - 1].edges, unit)
-      for template in booklet.templates[run.first - 1..run.last] {
-        expect wording.edge_lines(template.edges, unit) == listed
-      }
+    expect_labeled_as_listed(design)
+  }
+}
+
+test "a custom keystone and its neighbors are labeled as the list says" (
+  sample: KeyedSample,
+  unit: Unit,
+) {
+  expect_labeled_as_listed(Design { ..sample.design(), unit })
+}
+
+fn expect_labeled_as_listed(design: Design) {
+  stones = ring.cut_stones(design) catch _ { return }
+  booklet = Booklet.of(design, stones, :a0) catch _ { return }
+  for run in wording.runs(design) {
+    listed = wording.edge_lines(booklet.stones[run.first - 1].edges, design.unit)
+    for template in booklet.templates[run.first - 1..run.last] {
+      expect wording.edge_lines(template.edges, design.unit) == listed
     }
   }
 }

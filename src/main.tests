@@ -387,3 +387,12 @@ test "a keystone is at least 0.1 mm deep, however long its joints are" with scen
     expect run_command("{arch} --key-depth {least}").exit_code == 0
   })
 }
+
+test "a flat top that's too wide to count its sheets is refused" with scenarios {
+  with_tool(
+    () => expect_refusal(
+      "pointed --span 0.000001 --rise 1000000 --depth 1 --stones 3 --mortar 0 --key-depth 1000000",
+      "the templates would take billions of sheets, and the limit is 50,000. Check the lengths and their --unit, or choose a larger --paper",
+    )
+  )
+}

@@ -65,7 +65,8 @@ spec fn Strip.is_exact(self) -> Bool {
 pub type Grid { pub readonly columns: Strip, pub readonly rows: Strip }
   claim @columns.is_exact() and @rows.is_exact()
 
-// The tallest stone that the limits on lengths allow is about 4e13 mm.
+// The tallest stone that the limits on lengths allow is about 4e13 mm. A flat top can be wider,
+// but the booklet refuses that first.
 pub fn Grid.covering(size: Point, paper: Paper) -> Grid {
   require 0.0 < size.x <= 1e15, 0.0 < size.y <= 1e15
 

@@ -15,7 +15,8 @@ pub fn wrong_shape(problem: ShapeProblem, shape: Shape, span: Length, unit: Unit
 }
 
 pub fn too_many_sheets(excess: TooManySheets) -> Text {
-  problem = "the templates would take {excess.needed.with_commas()} sheets, and the limit is {max_sheets.with_commas()}"
+  needed = excess.needed?.with_commas() else "billions of"
+  problem = "the templates would take {needed} sheets, and the limit is {max_sheets.with_commas()}"
   "{problem}. Check the lengths and their --unit, or choose a larger --paper"
 }
 

@@ -33,3 +33,13 @@ refuses sheets pointed --span 0.000001 --rise 1000 --depth 100 --stones 9 --mort
 refuses sheets pointed --span 0.000001 --rise 1000000 --depth 1000000 --stones 2 --mortar 0 --unit inch
 refuses sheets pointed --span 1000000 --rise 1000000 --depth 1000000 --stones 10000 --mortar 0 --unit inch
 refuses swallow pointed --span 1000000 --rise 1000000 --depth 1 --stones 10000 --mortar 1000000 --unit inch
+
+# The most stones beside a keystone, and the longest searches for a width and a depth that work.
+many="pointed --span 1000000 --rise 1000000 --depth 300 --stones 9999 --mortar 10"
+draws $many --key-width 2000 --key-depth 2000
+refuses 'at most .* wide' $many --key-width 1000000
+refuses 'at least .* deep' $many --key-width 200 --key-depth 0.000001
+
+# The tallest keystone, and the widest flat top.
+draws segmental --span 1000000 --rise 0.000001 --depth 100 --stones 9999 --mortar 1 --key-depth 1000000
+refuses sheets pointed --span 0.000002 --rise 1000000 --depth 1 --stones 9999 --mortar 0 --key-width 0.000001 --key-depth 1000000 --unit inch
