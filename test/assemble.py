@@ -173,11 +173,15 @@ def name_edges(outline):
 
     edges += edges
     count = len(edges) // 2
-    start = next(i for i in range(count) if len(edges[i]) == 2 and bulges(edges[i + 1]))
-    names = {
-        4: ["right joint", "outer arc", "left joint", "inner arc"],
-        6: ["right joint", "right outer arc", "left outer arc", "left joint", "left inner arc", "right inner arc"],
-    }[count]
+    start = next(i for i in range(count) if len(edges[i]) == 2 and len(edges[i - 1]) > 2 and not bulges(edges[i - 1]))
+    outer = {
+        (4, True): ["outer arc"],
+        (6, True): ["right outer arc", "left outer arc"],
+        (4, False): ["top"],
+        (5, False): ["top"],
+    }[count, bulges(edges[start + 1])]
+    inner = ["inner arc"] if count == 4 else ["left inner arc", "right inner arc"]
+    names = ["right joint", *outer, "left joint", *inner]
     return dict(zip(names, edges[start:]))
 
 
@@ -281,9 +285,38 @@ def check_overview(page, span, rise, stones):
             near(min(abs(middle + edge[0] * scale - corner) for corner in outline.corners()), 0, "an overview's corner")
         assert all(is_inside(corner, outline.points()) for corner in numbers[position].points())
 
+    # However tall or wide the arch is, it's clear of the notes above and below it.
+    heights = [point.imag for outline in outlines for point in outline.points()]
+    for text in page.texts:
+        low, _, high, _ = text.points()
+        assert text.words.isdigit() or high.imag < min(heights) or low.imag > max(heights), f"it hides {text.words!r}"
 
-def check(shape, span, rise, depth, count, mortar, unit_name="mm", paper="a4"):
+
+def check_keystone(notes, laid, rise, key_width, key_depth, unit_name):
+    """The keystone, as it's laid, has the width and depth that were asked for, and just fits its block."""
+    size = UNITS[unit_name][1]
+    left, right = laid["left joint"][-1], laid["right joint"][0]
+    near(left, -right.conjugate(), "the keystone's left corner")
+    if key_width:
+        near(right - left, key_width * size, "the keystone's width")
+    assert ("top" in laid) == bool(key_depth)
+    if key_depth:
+        start, end = laid["top"]
+        near(start.imag, rise + key_depth * size, "the keystone's top")
+        near(end.imag, start.imag, "the other end of the keystone's top")
+
+    points = [point for edge in laid.values() for point in edge]
+    across, up = [point.real for point in points], [point.imag for point in points]
+    line = re.search(r"^Supports: .*\n(Keystone: .*)", notes, re.M)[1]
+    near(length_in(line, "^Keystone: {} wide at the opening, ", unit_name), abs(right - left), "its width", ROUNDED)
+    near(length_in(line, ", from a block {} wide ", unit_name), max(across) - min(across), "its block's width", ROUNDED)
+    near(length_in(line, " wide and {} high$", unit_name), max(up) - min(up), "its block's height", ROUNDED)
+
+
+def check(shape, span, rise, depth, count, mortar, unit_name="mm", paper="a4", key_width=None, key_depth=None):
     options = f"--span {span} --rise {rise} --depth {depth} --stones {count} --mortar {mortar}"
+    options += f" --key-width {key_width}" if key_width else ""
+    options += f" --key-depth {key_depth}" if key_depth else ""
     command = f"{shape} {options} --unit {unit_name} --paper {paper}"
     print(command)
     printed = subprocess.check_output([os.environ["PROGRAM"], *command.split()], text=True)
@@ -349,6 +382,10 @@ def check(shape, span, rise, depth, count, mortar, unit_name="mm", paper="a4"):
     near(outward, -first_outward.conjugate(), "the last joint's direction", 1e-5)
     near(center_for(middle) + outward * radius, span / 2, "the end of the span")
     check_overview(pages[0], span, rise, stones)
+    if key_width or key_depth:
+        check_keystone(notes, stones[count // 2], rise, key_width, key_depth, unit_name)
+    else:
+        assert "Keystone:" not in notes
 
 
 for stone_count in (1, 2, 3, 8, 9):
@@ -363,3 +400,14 @@ check("pointed", 90, 70, 18, 7, 0.8, "cm", "tabloid")
 check("segmental", 1000, 25, 200, 7, 3, paper="a2")
 check("pointed", 24, 48, 8, 12, 1.5, "inch", "tabloid")
 check("pointed", 6000, 3100, 600, 31, 15, paper="a0")
+
+for keystone in ({"key_width": 260}, {"key_depth": 350}, {"key_width": 120, "key_depth": 246}):
+    check("semicircular", 1200, 600, 250, 9, 10, **keystone)
+    check("segmental", 1800, 300, 220, 7, 8, paper="a3", **keystone)
+    check("pointed", 1200, 1000, 250, 9, 10, **keystone)
+check("semicircular", 60, 30, 15, 3, 1, "cm", "a2", key_width=20, key_depth=12.35)
+check("segmental", 72, 12, 10, 13, 0.375, "inch", "letter", key_width=8, key_depth=14)
+
+# A keystone that's far taller than the arch, and one that's far wider.
+check("segmental", 1200, 200, 250, 5, 10, paper="a1", key_width=260, key_depth=2500)
+check("semicircular", 1200, 600, 250, 3, 0, paper="a1", key_width=1150, key_depth=100)
