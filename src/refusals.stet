@@ -48,6 +48,8 @@ fn wide_keystone(design: Design) -> Text {
 
 // The widest multiple of `step` that leaves the other stones enough, or 0 if none does.
 fn widest_keystone(design: Design, step: Exact) -> F64 {
+  claim result == 0.0 or ring.leaves_side_stones(design, result)
+
   unit = design.unit
   too_wide = Exact(1_000_000).units / step.units  // No span is wider.
   steps = last_that_fits(too_wide, count => {
@@ -59,6 +61,18 @@ fn widest_keystone(design: Design, step: Exact) -> F64 {
 
 fn shallowest_keystone(design: Design) -> F64 {
   design.unit.to_millimeters(design.unit.round_up(ring.least_key_depth(design)))
+}
+
+// Rule 8: a mason who tries a suggestion doesn't get that refusal again.
+pub proof fn suggested_depth_is_enough(design: Design) {
+  spec retry = Design { ..design, key_depth: shallowest_keystone(design) }
+  claim not (ring.cut_stones(retry) fails KeystoneProblem.too_shallow)
+}
+
+pub proof fn suggested_width_leaves_room(design: Design) {
+  spec widest = widest_keystone(design, design.unit.last_place())
+  spec retry = Design { ..design, key_width: widest }
+  claim widest == 0.0 or not (ring.cut_stones(retry) fails KeystoneProblem.too_wide)
 }
 
 pub fn lost_stone(lost: LostStone, design: Design) -> Text {
@@ -84,8 +98,12 @@ fn thickest_mortar(design: Design) -> F64 {
 
 // Searches the numbers between 0 and `limit`, of which the lower ones fit. It's 0 if none does.
 fn last_that_fits(limit: Int, does_fit: fn(Int) -> Bool) -> Int {
+  claim result == 0 or does_fit(result)
+
   var fitting = 0, too_many = limit
   while too_many - fitting > 1 {
+    invariant fitting == 0 or does_fit(fitting)
+
     middle = (fitting + too_many) / 2
     if does_fit(middle) { fitting = middle } else { too_many = middle }
   }

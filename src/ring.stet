@@ -24,6 +24,22 @@ pub type KeystoneProblem = wrong_count | too_wide | too_narrow | too_shallow
 pub fn cut_stones(design: Design) -> List<Stone> {
   claim if succeeds { result.size == design.stone_count }
 
+  // A custom keystone is refused for the count first, and for nothing that wasn't asked for.
+  claim (fails KeystoneProblem.wrong_count)
+    == ((design.key_width is not none or design.key_depth is not none)
+      and not (design.stone_count >= 3 and design.stone_count % 2 == 1))
+  claim if fails KeystoneProblem.too_narrow { design.key_width is not none }
+  claim if fails KeystoneProblem.too_wide {
+    design.key_width is some(width) and not leaves_side_stones(design, width)
+  }
+
+  claim if fails KeystoneProblem.too_shallow {
+    design.key_depth is some(depth) and depth < least_key_depth(design)
+  }
+
+  // No keystone is as wide as the span.
+  claim if succeeds and design.key_width is some(width) { not (width >= design.opening.span) }
+
   count = design.stone_count
   if design.has_custom_keystone() and (count % 2 == 0 or count == 1) {
     fail KeystoneProblem.wrong_count

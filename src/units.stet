@@ -33,6 +33,8 @@ pub fn Unit.last_place(self) -> Exact { Exact.units(10.pow(Exact.places - @place
 
 // The shortest length that a label can show and that's at least this long.
 pub fn Unit.round_up(self, millimeters: F64) -> Exact {
+  claim not (@to_millimeters(result) < millimeters)
+
   step = @last_place()
   steps = (millimeters / @to_millimeters(step)).floor().to_int() else panic("a length is limited")
   var length = step * steps
