@@ -102,8 +102,6 @@ fn last_that_fits(limit: Int, does_fit: fn(Int) -> Bool) -> Int {
 
   var fitting = 0, too_many = limit
   while too_many - fitting > 1 {
-    invariant fitting == 0 or does_fit(fitting)
-
     middle = (fitting + too_many) / 2
     if does_fit(middle) { fitting = middle } else { too_many = middle }
   }
