@@ -28,7 +28,7 @@ pub fn cut_stones(design: Design) -> List<Stone> {
   claim (fails KeystoneProblem.wrong_count)
     == ((design.key_width is not none or design.key_depth is not none)
       and not (design.stone_count >= 3 and design.stone_count % 2 == 1))
-  claim if fails KeystoneProblem.too_narrow { design.key_width is not none }
+  claim if fails KeystoneProblem.too_narrow { design.has_custom_keystone() }
   claim if fails KeystoneProblem.too_wide {
     design.key_width is some(width) and not leaves_side_stones(design, width)
   }
@@ -51,7 +51,6 @@ pub fn cut_stones(design: Design) -> List<Stone> {
   }
 
   ring = Ring.of(design) else panic("the keystone fits")
-
   var stones = List<Stone>()
   for index in 0..count {
     position = index + 1
@@ -60,8 +59,11 @@ pub fn cut_stones(design: Design) -> List<Stone> {
 
   if design.key_depth is some(depth) {
     if depth < least_key_depth(design) { fail KeystoneProblem.too_shallow }
+
+    // On a very flat arch, rounding can lose the top of a keystone that only just has an inner
+    // edge.
     edit keystone = stones[design.key_position() - 1]
-    keystone = Stone.of(ring.with_flat_top(keystone, depth)) else panic("it's deep enough")
+    keystone = Stone.of(ring.with_flat_top(keystone, depth)) else fail KeystoneProblem.too_narrow
   }
 
   stones

@@ -263,3 +263,10 @@ test "mortar that's as thick as the span leaves no room beside a keystone" {
   expect cut_stones(design) fails :too_wide
   expect_true_to_the_spec(design)
 }
+
+test "a keystone whose flat top is a hair under 0.1 mm is too narrow" {
+  opening = Opening.of(:segmental, 999_989, 0.000001, :mm)
+  design = Design { opening, depth: 100.0, stone_count: 3, mortar: 0.0, unit: :mm }
+  key_width = design.unit.to_millimeters(0.099999)
+  expect cut_stones(Design { ..design, key_width, key_depth: 200.0 }) fails :too_narrow
+}
