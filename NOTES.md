@@ -50,11 +50,14 @@
 - Lengths have up to six decimal places and are at most 1,000,000 in the chosen unit. An arch has at
   most 10,000 stones and 50,000 sheets of templates. The spec gives no limits: these keep the arithmetic
   accurate, and stop a mistyped length from filling the memory.
+- A flat top over almost level joints can be too wide for its sheets to be counted. The refusal then
+  says "billions of sheets".
 - Labels are rounded to 0.1 mm, 0.01 cm or 0.001 in, with halves going up. The outlines aren't.
 - Left and right are as seen from the front, with the stone's inner edge at the bottom.
 - Every sheet is upright, and a stone is drawn on its side if that saves sheets. A template's sheets
   form a full rectangle, even where the outline misses some of them.
 - A label that doesn't fit inside the outline is left out there. Each sheet's heading always has it.
-  So once it's cut out, a template with an edge under about 45 mm may lack some lengths.
+  So once it's cut out, a template with an edge under about 45 mm may lack some lengths. So may
+  a flat-topped keystone that's under about 20 mm deep.
   On page 1, a stone that's drawn too small for its number has none.
 - A refusal leaves an earlier PDF of the same name as it was.

@@ -8,6 +8,7 @@ Build it with `stet release -o out/archstone`, and then:
     out/archstone semicircular --span 1200 --depth 250 --stones 9 --mortar 10
     out/archstone pointed --span 1200 --rise 1000 --depth 250 --stones 9 --mortar 10 --paper a3 -o door.pdf
     out/archstone segmental --span 72 --rise 12 --depth 10 --stones 13 --mortar 0.375 --unit inch --paper letter
+    out/archstone semicircular --span 1200 --depth 250 --stones 9 --mortar 10 --key-width 260 --key-depth 350
 
 | Shape | Its rise | Its top |
 |-|-|-|
@@ -15,6 +16,11 @@ Build it with `stet release -o out/archstone`, and then:
 | `segmental` | less than half the span | the same |
 | `pointed` | more than half the span | a pointed keystone if the count is odd, or an upright joint |
 
+- `--key-width` is the distance between the keystone's lowest corners, with the mortar already off. The
+  other stones share what's left of each side equally.
+- `--key-depth` gives the keystone a flat, level top, this far above the crown of the opening. Its joints
+  can't be shorter than its neighbors'. Either option may be given alone, and needs an odd number of
+  stones, 3 or more. The cutting list then says what block to order for the keystone.
 - `--unit` is `mm` (the default), `cm` or `inch`, for every length. Write fractions as decimals.
 - `--paper` is `a4` (the default), `a3`, `a2`, `a1`, `a0`, `letter` or `tabloid`.
 - `-o` names the PDF, which is `arch.pdf` by default. A file of that name is replaced. With
@@ -47,14 +53,20 @@ and by test/largest.sh at the ends of the limits.
 - The circle of the opening's right half runs through the end of the span and the crown, to within a
   trillionth of its radius. Its center is on the springing line for a pointed arch, and on the center
   line for the others. The proof stops at the circle: placing stones on it is checked, as below.
-- What's saved is the PDF made for the shape, lengths, stone count, unit and paper on the command
-  line, from one template for each stone that you asked for. What its pages show is only tested.
+- What's saved is the PDF made for the shape, lengths, stone count, keystone, unit and paper on the
+  command line, from one template for each stone that you asked for. What its pages show is only tested.
 - A grid of sheets is at least as large as the size that it's given. Each sheet's part of it is just
   the size of the paper's drawing area, and every point is on some sheet. A row or column has no spare
   sheet for the whole number of millimeters that it's given. Measuring a stone, placing it in that grid
   and drawing the sheets are only tested.
-- An arch is only refused for its shape, for a lost stone, or for needing over 50,000 sheets. Whether
-  a stone is rightly called lost is only tested.
+- An arch is only refused for its shape, for its keystone, for a lost stone, or for needing over 50,000
+  sheets, which is taken for granted if an edge is over 100,000,000 km long. Whether a stone is rightly
+  called lost, or a keystone too wide, narrow or shallow, is only tested.
+- A keystone is only refused if you gave it a width or a depth. It's refused for the count exactly when
+  that's even or 1, and none is cut that's as wide as the span.
+- The depth that's worked out for a refusal isn't refused as too shallow, and the width, unless it's 0,
+  isn't refused as too wide. That the message shows that length, and that it's the least or the widest
+  that works, is only tested.
 - A refused arch writes no file and exits with 1. Exit code 0 for an arch means that a file was saved.
   That it has the name you gave is only tested.
 - The cutting list only goes to standard output if the system says that the PDF goes somewhere else.
@@ -65,19 +77,23 @@ working from your dimensions and not from the cutting code. It's proved that no 
 stones that haven't passed. If they ever fail, that's a bug: the program exits with 101 and writes
 nothing. The survey itself is tested, on good stones and on spoiled ones. It checks that:
 
-- The inner edges lie on the curve through the span's ends and the crown, the outer edges are the
+- The inner edges lie on the curve through the span's ends and the crown, the outer arcs are the
   ring's depth beyond it, and the end joints are centered on the span's ends.
 - Every joint's center line points at its arc's center, or is upright where a pointed arch's halves meet.
 - Each joint face is straight, and half the mortar from that line at both ends.
+- A keystone with a width has its lowest corners half that to each side of the middle. One with a depth
+  has a straight, level top that far above the crown.
 
 It's also checked that no stone has an edge under 0.1 mm.
 
 ### Only tested
 - That the joints are evenly spaced, and when the mortar swallows a stone. Generated arches are measured
   against a separate model, to 0.00001 mm.
-- The wording of refusals, and that the mortar they suggest is the thickest that works, in each unit.
+- That the keystone just fits the block in the cutting list, give or take the rounding.
+- The wording and order of refusals, and that the mortar they suggest is the thickest that works, in each unit.
 - That a template's lengths read just as they do in the cutting list.
-- Everything on the pages. test/assemble.py reads back the PDFs of 23 arches, which include every shape,
-  unit and paper. It checks the pages' sizes, the rulers, the labels inside and outside each outline, and
-  page 1. Then it trims and tapes the sheets, sets the supports back as page 1 says, lays the stones
-  joint by joint and measures the result, to 0.02 mm. It uses its own PDF reader, and no test prints a page.
+- Everything on the pages. test/assemble.py reads back the PDFs of 36 arches, which include every shape,
+  unit and paper, and 13 custom keystones. It checks the pages' sizes, the rulers, the labels inside and
+  outside each outline, and page 1. Then it trims and tapes the sheets, sets the supports back as page 1
+  says, lays the stones joint by joint and measures the result, to 0.02 mm. It uses its own PDF reader,
+  and no test prints a page.
