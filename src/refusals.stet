@@ -25,23 +25,27 @@ const too_small = "even with no mortar, a stone would have an edge under 0.1 mm.
 pub fn wrong_keystone(problem: KeystoneProblem, design: Design) -> Text {
   match problem {
     :wrong_count => "a keystone needs an odd number of stones, 3 or more"
-    :too_wide => wide_keystone(design)
-    :too_narrow => too_small
+    :too_wide => no_width_works(design) else wide_keystone(design)
+    :too_narrow => no_width_works(design) else too_small
     :too_shallow =>
       "the keystone has to be at least {design.unit.rounded(shallowest_keystone(design))} deep"
   }
 }
 
-fn wide_keystone(design: Design) -> Text {
-  // If even the widest keystone that can be typed has no inner edge, then no width works.
-  if not ring.leaves_keystone(design, widest_keystone(design, Exact.units(1))) {
-    plain = design.with_plain_keystone()
-    _ = ring.cut_stones(plain) catch e {
-      LostStone(lost) = e else panic("only a custom keystone has a problem")
-      return lost_stone(lost, plain)
-    }
+// The plain arch's refusal, if even the widest keystone that can be typed has no inner edge.
+fn no_width_works(design: Design) -> Text? {
+  if ring.leaves_keystone(design, widest_keystone(design, Exact.units(1))) { return none }
+
+  plain = design.with_plain_keystone()
+  _ = ring.cut_stones(plain) catch e {
+    LostStone(lost) = e else panic("only a custom keystone has a problem")
+    return lost_stone(lost, plain)
   }
 
+  none
+}
+
+fn wide_keystone(design: Design) -> Text {
   widest = design.unit.rounded(widest_keystone(design, design.unit.last_place()))
   "the keystone would swallow the other stones. It can be at most {widest} wide"
 }

@@ -40,6 +40,17 @@ test "the suggestion is the same however far over the limit the mortar was" {
   expect suggested_mortar(Design { ..design, unit: :inch }) == 3.933
 }
 
+fn refusal(design: Design) -> Text? {
+  _ = ring.cut_stones(design) catch e {
+    return match e {
+      LostStone(lost) => lost_stone(lost, design)
+      KeystoneProblem(problem) => wrong_keystone(problem, design)
+    }
+  }
+
+  none
+}
+
 fn with_width(design: Design, width: Exact) -> Design {
   Design { ..design, key_width: design.unit.to_millimeters(width) }
 }
@@ -49,11 +60,8 @@ test "the suggested width works, and the next one doesn't" (sample: KeyedSample,
   reason = wrong_keystone(:too_wide, design)
   if not reason.starts_with("the keystone") {
     // No width works, so the arch is refused as it is with neither option.
-    if sample.percent_of_span is not none {
-      expect ring.cut_stones(sample.design()) fails :too_wide
-    }
-
-    expect ring.cut_stones(design.with_plain_keystone()) fails LostStone { .. }
+    expect refusal(design.with_plain_keystone()) == reason
+    expect refusal(Design { ..sample.design(), unit }) == reason
     return
   }
 
@@ -104,4 +112,11 @@ test "a least depth that a label can show isn't rounded up any further" {
   plain = arch(:semicircular, 10 * scale, 5 * scale, 5 * scale, 3, 0)
   design = with_depth(with_width(plain, Exact(6 * scale)), 0.1)
   expect number_after("at least ", wrong_keystone(:too_shallow, design), :mm) == Exact(3 * scale)
+}
+
+test "a width that's too small isn't blamed if no other would work" {
+  plain = arch(:pointed, 2, 3, 1, 3, 2)
+  expect ring.cut_stones(with_width(plain, 0.02)) fails :too_narrow
+  expect refusal(with_width(plain, 0.02)) == refusal(plain)
+  expect refusal(plain) is some(reason) and reason.starts_with("2 mm of mortar would swallow")
 }
