@@ -41,7 +41,9 @@ fn center_line(design: Design, joint: Int) -> Line {
   step = if design.key_width is some(width) {
     // The keystone's center line is half a joint beyond its corner.
     radius = right_circle(design).radius
-    corner = ((width / 2.0 - center.x) / radius).acos()
+    inset = (design.opening.span - width) / 2.0
+    across = width / 2.0 - center.x
+    corner = (center.y * center.y + inset * (2.0 * across + inset)).sqrt().atan2(across)
     (corner - (design.mortar / 2.0 / radius).asin() - springing) / F64(count / 2)
   } else {
     (crown - springing) * 2.0 / F64(count)
@@ -269,4 +271,10 @@ test "a keystone whose flat top is a hair under 0.1 mm is too narrow" {
   design = Design { opening, depth: 100.0, stone_count: 3, mortar: 0.0, unit: :mm }
   key_width = design.unit.to_millimeters(0.099999)
   expect cut_stones(Design { ..design, key_width, key_depth: 200.0 }) fails :too_narrow
+}
+
+test "a flat top is true even where its joints are almost level, and 20 km long" {
+  design = Design { ..arch(:pointed, 2, 2008, 1, 3, 0), key_width: 1.98, key_depth: 1.0 }
+  expect cut_stones(design) succeeds
+  expect_true_to_the_spec(design)
 }
