@@ -1,9 +1,7 @@
 # Notes
 
 ## Open questions
-- **What should a refusal suggest when only a keystone under about 0.3 mm wide would fit?** Here it's
-  rounded down like any other, which can give 0, or a width that's too small for the keystone's own
-  inner edge. The alternative is to show more decimal places.
+None.
 
 ## Rules that must always hold
 1. The stones and joints, once assembled, give exactly the span and rise that I asked for.
@@ -18,6 +16,8 @@
 7. The keystone, as cut, has exactly the width and depth that I asked for, and fits the block that I'm
    told, give or take the rounding.
 8. If I type in the width or depth that a refusal suggests, I don't get that refusal again.
+9. Typing a fraction gives exactly the same answer as typing its decimal.
+10. `--fractions` never changes a stone's outline, the number of pages, or whether an arch is drawn.
 
 ## Other rules
 - The two lowest stones sit on a full joint, centered on the line from the arc's center through the end
@@ -30,8 +30,8 @@
   A pointed keystone needs that much on each side of its point. The upright joint of a steep pointed
   arch can swallow two large stones: a span of 300, a rise of 900, a depth of 150 and 25 of mortar are
   refused with 40 stones, but drawn with 41.
-- That refusal gives the thickest mortar that would work. An arch whose stones are too small even with
-  no mortar gets a different reason.
+- That refusal gives the thickest mortar that would work, rounded down to a label's last place. An arch
+  whose stones are too small even with no mortar gets a different reason.
 - With `--key-width` or `--key-depth`, these refusals come in this order, after the shape's and before
   the limit on sheets:
   1. The count is even, or is 1.
@@ -42,6 +42,8 @@
      with neither option.
   3. The depth is under 0.1 mm, or makes the keystone's joints shorter than its neighbors'. The refusal
      gives the least that works, rounded up to a label's last place.
+- The widest keystone is rounded down like any other even if only one under about 0.3 mm would fit, or
+  under 1/16 in with `--fractions`. That can give 0, or a width that's too small for its own inner edge.
 - With either option, the stones are listed as left side, keystone and right side, even if they're alike.
   The listing and page 1 give the keystone's width at the opening, and its block: the smallest upright
   rectangle around it as it stands in the arch. Page 1 shows all of it, however tall or wide.
@@ -50,9 +52,20 @@
 - Lengths have up to six decimal places and are at most 1,000,000 in the chosen unit. An arch has at
   most 10,000 stones and 50,000 sheets of templates. The spec gives no limits: these keep the arithmetic
   accurate, and stop a mistyped length from filling the memory.
+- Any length, in any unit, may be typed as a fraction: `3/8`, or `72-1/2` with a whole number in front,
+  which may be 0. The bottom is 2, 4, 8, 16, 32 or 64. The top is at least 1 and less than the bottom, and
+  needn't be in lowest terms. Any other fraction, or one with a sign, is a mistake in the command line,
+  which names the option. So is `--fractions` without `--unit inch`.
 - A flat top over almost level joints can be too wide for its sheets to be counted. The refusal then
   says "billions of sheets".
 - Labels are rounded to 0.1 mm, 0.01 cm or 0.001 in, with halves going up. The outlines aren't.
+- With `--fractions`, a label's last place is 1/16 in, and fractions are in lowest terms, as in `5-3/8 in`,
+  `3/16 in` and `60 in`. A measurement of the arch, a stone or the block goes to the nearest sixteenth,
+  with halves going up, even if that's `0 in`. A refusal's suggestion isn't a measurement, and goes to the
+  sixteenth on the side that works: down for the mortar and the width, and up for the depth.
+- The lengths that I gave, half the span and the supports' setback are shown in full. With `--fractions`,
+  that's as a fraction if it's a whole number of sixty-fourths, and otherwise as a decimal. How I typed
+  a length never affects how it's shown.
 - Left and right are as seen from the front, with the stone's inner edge at the bottom.
 - Every sheet is upright, and a stone is drawn on its side if that saves sheets. A template's sheets
   form a full rectangle, even where the outline misses some of them.

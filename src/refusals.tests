@@ -85,7 +85,6 @@ test "a width is suggested if one works, even though the plain arch is refused" 
   expect ring.cut_stones(with_width(plain, widest)) succeeds
 }
 
-// This is NOTES.md's open question.
 test "the widest keystone is rounded down even where that leaves nothing" {
   opening = Opening.of(:pointed, 0.05, 1000, :mm)
   design = Design { opening, depth: 1.0, stone_count: 3, mortar: 0.0, unit: :mm }
