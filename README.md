@@ -21,7 +21,8 @@ Build it with `stet release -o out/archstone`, and then:
 - `--key-depth` gives the keystone a flat, level top, this far above the crown of the opening. Its joints
   can't be shorter than its neighbors'. Either option may be given alone, and needs an odd number of
   stones, 3 or more. The cutting list then says what block to order for the keystone.
-- `--unit` is `mm` (the default), `cm` or `inch`, for every length. Write fractions as decimals.
+- `--unit` is `mm` (the default), `cm` or `inch`, for every length. A length is a decimal, or a fraction
+  such as `3/8` or `72-1/2` whose bottom is 2, 4, 8, 16, 32 or 64.
 - `--paper` is `a4` (the default), `a3`, `a2`, `a1`, `a0`, `letter` or `tabloid`.
 - `-o` names the PDF, which is `arch.pdf` by default. A file of that name is replaced. With
   `-o /dev/stdout`, the PDF can be piped to a printer, and the cutting list goes to standard error.

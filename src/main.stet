@@ -7,18 +7,21 @@ import ./design { Design, Opening, Shape, StoneCount }
 import ./paper { Paper }
 import ./refusals
 import ./ring { KeystoneProblem, LostStone }
-import ./units { Length, Thickness, Unit }
+import ./typed { TypedLength, TypedThickness }
+import ./units { Unit }
 
 // Draws full-size cutting templates for the stones of an arch.
+// A LENGTH may be a decimal, or a fraction such as 3/8 or 72-1/2.
 data Options {
-  shape: Shape,        // semicircular, segmental or pointed
-  span: Length,        // the clear width of the opening
-  rise: Length?,       // the height of the curve. A semicircular arch needs none
-  depth: Length,       // the depth of the stone ring, from its inner curve to its outer one
-  stones: StoneCount,  // how many stones make the ring
-  mortar: Thickness,   // the thickness of each joint, which may be 0
-  key_width: Length?,  // the keystone's width between its lowest corners, with the mortar off
-  key_depth: Length?,  // gives the keystone a flat top, this far above the crown of the opening
+  shape: Shape,             // semicircular, segmental or pointed
+  span: TypedLength,        // the clear width of the opening
+  rise: TypedLength?,       // the height of the curve. A semicircular arch needs none
+  depth: TypedLength,       // the depth of the stone ring, from its inner curve to its outer one
+  stones: StoneCount,       // how many stones make the ring
+  mortar: TypedThickness,   // the thickness of each joint, which may be 0
+  key_width: TypedLength?,  // the keystone's width between its lowest corners, with the mortar off
+  // gives the keystone a flat top, this far above the crown of the opening
+  key_depth: TypedLength?,
   unit: Unit = :mm,    // the unit of every length, here and on the drawings
   paper: Paper = :a4,  // the size of the sheets
   out: cli.File?,      // the PDF to write (arch.pdf by default)
@@ -44,19 +47,20 @@ fn standard_output() -> Path { "/dev/stdout" }
 // Whether this is the arch on the command line.
 spec fn is_asked_for(design: Design, options: Options) -> Bool {
   unit = options.unit
-  (Opening.of(options.shape, options.span, options.rise, unit) returns opening)
+  (Opening.of(options.shape, options.span.value, options.rise?.value, unit) returns opening)
     and identical(design.opening, opening)
-    and identical(design.depth, unit.to_millimeters(options.depth))
-    and identical(design.mortar, unit.to_millimeters(options.mortar))
+    and identical(design.depth, unit.to_millimeters(options.depth.value))
+    and identical(design.mortar, unit.to_millimeters(options.mortar.value))
     and design.stone_count == options.stones
     and design.unit == unit
     and is_converted(design.key_width, options.key_width, unit)
     and is_converted(design.key_depth, options.key_depth, unit)
 }
 
-spec fn is_converted(millimeters: F64?, given: Length?, unit: Unit) -> Bool {
+spec fn is_converted(millimeters: F64?, given: TypedLength?, unit: Unit) -> Bool {
   match given {
-    some(length) => millimeters is some(found) and identical(found, unit.to_millimeters(length))
+    some(length) =>
+      millimeters is some(found) and identical(found, unit.to_millimeters(length.value))
     none => millimeters is none
   }
 }
@@ -107,18 +111,18 @@ fn main() -> u8 {
 
   options = cli.read<Options>("archstone") catch e { return cli.report(e) }
   unit = options.unit
-  opening = Opening.of(options.shape, options.span, options.rise, unit) catch problem {
-    return refuse(refusals.wrong_shape(problem, options.shape, options.span, unit))
+  opening = Opening.of(options.shape, options.span.value, options.rise?.value, unit) catch problem {
+    return refuse(refusals.wrong_shape(problem, options.shape, options.span.value, unit))
   }
 
   design = Design {
     opening,
-    depth: unit.to_millimeters(options.depth),
+    depth: unit.to_millimeters(options.depth.value),
     stone_count: options.stones,
-    mortar: unit.to_millimeters(options.mortar),
+    mortar: unit.to_millimeters(options.mortar.value),
     unit,
-    key_width: options.key_width.map(width => unit.to_millimeters(width)),
-    key_depth: options.key_depth.map(depth => unit.to_millimeters(depth)),
+    key_width: options.key_width.map(width => unit.to_millimeters(width.value)),
+    key_depth: options.key_depth.map(depth => unit.to_millimeters(depth.value)),
   }
 
   stones = ring.cut_stones(design) catch e {

@@ -396,3 +396,48 @@ test "a flat top that's too wide to count its sheets is refused" with scenarios 
     )
   )
 }
+
+test "lengths may be typed as fractions, and are still shown as decimals" with scenarios {
+  with_tool(() => {
+    listing = """
+      A segmental arch, span 72.5 in, rise 12 in
+      13 stones, depth 9.75 in, mortar 0.375 in
+      Radius: 60.753 in inner, 70.503 in outer
+      Center: 48.753 in below the middle of the span
+      Supports: 53.37 degrees from level, 0.1875 in back from the radius through the span's end
+
+      Stones 1 to 13, all alike (pages 2 to 14)
+        inner arc 5.601 in, chord 5.599 in
+        outer arc 6.560 in, chord 6.557 in
+        left joint 9.750 in
+        right joint 9.750 in
+
+      Wrote 14 pages to arch.pdf. Print on a0 paper at 100%.
+
+      """
+    arguments = "segmental --span 72-1/2 --rise 12 --depth 9-12/16 --stones 13 --mortar 3/8 --unit inch --paper a0"
+    expect run_command(arguments) == CommandResult { stdout: listing }
+  })
+}
+
+test "every length gives the same answer as a fraction and as a decimal" with scenarios {
+  rest = "--stones 5 --paper a0 --unit {each("mm", "cm", "inch")}"
+  with_tool(() => {
+    fractions = "--span 36-1/32 --rise 18-1/64 --depth 8-2/4 --mortar 3/16 --key-width 6-7/8 --key-depth 10-1/2"
+    decimals = "--span 36.03125 --rise 18.015625 --depth 8.5 --mortar 0.1875 --key-width 6.875 --key-depth 10.5"
+    outcome = run_command("semicircular {fractions} {rest}")
+    file = read_file("arch.pdf") else panic("it was written")
+    expect run_command("semicircular {decimals} {rest}") == outcome
+    expect read_file("arch.pdf") == file
+  })
+}
+
+test "any other fraction is a mistake in the command line" with scenarios {
+  option = each("--span", "--rise", "--depth", "--mortar", "--key-width", "--key-depth")
+  with_tool(() => {
+    for value in ["1/3", "7-9/8", "0/8", "8/8", "1/128", "1/0", "-1/2", "1000000-1/64"] {
+      outcome = run_command("semicircular --span 36 {ring_options} --unit inch {option} {value}")
+      expect outcome.exit_code == 2 and outcome.stdout == "" and outcome.stderr.contains(option)
+    }
+  })
+}

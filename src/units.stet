@@ -10,8 +10,8 @@ pub table Unit | symbol: Str | size: F64 | places: Int {
 // A number from the command line. It's exact, so "the rise is half the span" needs no tolerance.
 pub type Exact = Decimal(6)
 
-pub type Length = Exact where 0 < it <= 1_000_000, "has to be more than 0 and at most 1000000"
-pub type Thickness = Exact where 0 <= it <= 1_000_000, "has to be from 0 to 1000000"
+pub type Length = Exact where 0 < it <= 1_000_000
+pub type Thickness = Exact where 0 <= it <= 1_000_000
 
 pub fn Unit.to_millimeters(self, number: Exact) -> F64 {
   // A centimeter is 10 mm and an inch is 25.4, whatever the table says.
