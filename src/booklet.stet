@@ -80,7 +80,7 @@ pub fn Booklet.notes(self) -> List<Text> {
   var lines: List<Text> = ["A {wording.arch_name(@design)}", wording.ring_name(@design)]
   lines += wording.setting_out(@design)
   if @design.has_custom_keystone() {
-    lines.push(wording.keystone_order(@stones[@design.key_position() - 1], @design.unit))
+    lines.push(wording.keystone_order(@stones[@design.key_position() - 1], @design.notation))
   }
 
   for run in wording.runs(@design) {
@@ -88,7 +88,7 @@ pub fn Booklet.notes(self) -> List<Text> {
     pages = if first == last { "page {first}" } else { "pages {first} to {last}" }
     lines.push("")
     lines.push("{run.name()} ({pages})")
-    for line in wording.edge_lines(@stones[run.first - 1].edges, @design.unit) {
+    for line in wording.edge_lines(@stones[run.first - 1].edges, @design.notation) {
       lines.push("  {line}")
     }
   }

@@ -1,7 +1,7 @@
 import ./design { Opening, Shape }
 import ./ring
 import ./samples { KeyedSample, Sample, arch }
-import ./units { Exact, Length, Unit }
+import ./units { Exact, Length, Notation }
 
 test "the notes send the mason to the right pages" {
   design = arch(:pointed, 1200, 1000, 250, 9, 10)
@@ -34,8 +34,9 @@ test "an arch of any proportions is drawn or refused, without a crash" (
   depth: AnyNumber,
   mortar: AnyNumber?,
   stone_count: FewStones,
-  unit: Unit,
+  notation: Notation,
 ) {
+  unit = notation.unit
   for shape in Shape.all {
     height: Exact? = if shape == :semicircular { none } else { rise.value() }
     opening = Opening.of(shape, span.value(), height, unit) catch _ { continue }
@@ -44,7 +45,7 @@ test "an arch of any proportions is drawn or refused, without a crash" (
       depth: unit.to_millimeters(depth.value()),
       stone_count,
       mortar: unit.to_millimeters(mortar?.value() else 0),
-      unit,
+      notation,
     }
 
     stones = ring.cut_stones(design) catch _ { continue }
@@ -68,8 +69,9 @@ test "a keystone of any proportions is drawn or refused, without a crash" (
   width: AnyNumber,
   key_depth: AnyNumber,
   per_side: SideStones,
-  unit: Unit,
+  notation: Notation,
 ) {
+  unit = notation.unit
   for shape in Shape.all {
     height: Exact? = if shape == :semicircular { none } else { rise.value() }
     opening = Opening.of(shape, span.value(), height, unit) catch _ { continue }
@@ -79,7 +81,7 @@ test "a keystone of any proportions is drawn or refused, without a crash" (
         depth: unit.to_millimeters(depth.value()),
         stone_count: 2 * per_side + 1,
         mortar: unit.to_millimeters(mortar?.value() else 0),
-        unit,
+        notation,
         key_width: key_width.map(length => unit.to_millimeters(length)),
       }
 
@@ -103,8 +105,9 @@ test "an arch on the edge of being refused passes its survey" (
   difference: AnyNumber,
   depth: AnyNumber,
   stone_count: FewStones,
-  unit: Unit,
+  notation: Notation,
 ) {
+  unit = notation.unit
   half = min(half_span.value(), 500_000)
   for shape in Shape.all {
     height = match shape {
@@ -120,7 +123,7 @@ test "an arch on the edge of being refused passes its survey" (
       depth: unit.to_millimeters(depth.value()),
       stone_count,
       mortar: 0.0,
-      unit,
+      notation,
     }
 
     var stones = ring.cut_stones(design) catch _ { continue }
@@ -137,12 +140,12 @@ test "an arch on the edge of being refused passes its survey" (
 
 // With no mortar, a joint is just as long as the ring is deep. So a depth that's halfway between
 // two labels leaves its rounding on a knife edge.
-test "every template is labeled as the cutting list says" (sample: Sample, unit: Unit) {
-  last_digit = unit.size / 10.0.powi(unit.places)
+test "every template is labeled as the cutting list says" (sample: Sample, notation: Notation) {
+  last_digit = notation.unit.to_millimeters(notation.last_place())
   halfway = ((sample.design().depth / last_digit).floor() + 0.5) * last_digit
   for design in [
-    Design { ..sample.design(), unit },
-    Design { ..sample.design(), unit, depth: halfway, mortar: 0.0 },
+    Design { ..sample.design(), notation },
+    Design { ..sample.design(), notation, depth: halfway, mortar: 0.0 },
   ] {
     expect_labeled_as_listed(design)
   }
@@ -150,18 +153,18 @@ test "every template is labeled as the cutting list says" (sample: Sample, unit:
 
 test "a custom keystone and its neighbors are labeled as the list says" (
   sample: KeyedSample,
-  unit: Unit,
+  notation: Notation,
 ) {
-  expect_labeled_as_listed(Design { ..sample.design(), unit })
+  expect_labeled_as_listed(Design { ..sample.design(), notation })
 }
 
 fn expect_labeled_as_listed(design: Design) {
   stones = ring.cut_stones(design) catch _ { return }
   booklet = Booklet.of(design, stones, :a0) catch _ { return }
   for run in wording.runs(design) {
-    listed = wording.edge_lines(booklet.stones[run.first - 1].edges, design.unit)
+    listed = wording.edge_lines(booklet.stones[run.first - 1].edges, design.notation)
     for template in booklet.templates[run.first - 1..run.last] {
-      expect wording.edge_lines(template.edges, design.unit) == listed
+      expect wording.edge_lines(template.edges, design.notation) == listed
     }
   }
 }

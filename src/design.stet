@@ -1,5 +1,5 @@
 // What the mason asks for, and whether the span and rise can make the chosen shape.
-import ./units { Length, Unit }
+import ./units { Length, Notation, Unit }
 
 pub type Shape = semicircular | segmental | pointed
 
@@ -9,13 +9,13 @@ pub type Opening { pub readonly shape: Shape, pub readonly span: F64, pub readon
 
 pub type StoneCount = Int where 1 <= it <= 10_000, "has to be from 1 to 10000"
 
-// Lengths are in millimeters. `unit` is only for showing them.
+// Lengths are in millimeters. `notation` is only for showing them.
 pub data Design {
   opening: Opening,
   depth: F64,
   stone_count: StoneCount,
   mortar: F64,
-  unit: Unit,
+  notation: Notation,
   key_width: F64? = none,  // Between the keystone's lowest corners, with the mortar off.
   key_depth: F64? = none,  // From the crown of the opening up to the keystone's flat top.
 }

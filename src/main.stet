@@ -8,7 +8,7 @@ import ./paper { Paper }
 import ./refusals
 import ./ring { KeystoneProblem, LostStone }
 import ./typed { TypedLength, TypedThickness }
-import ./units { Unit }
+import ./units { Notation, Unit }
 
 // Draws full-size cutting templates for the stones of an arch.
 // A LENGTH may be a decimal, or a fraction such as 3/8 or 72-1/2.
@@ -52,7 +52,7 @@ spec fn is_asked_for(design: Design, options: Options) -> Bool {
     and identical(design.depth, unit.to_millimeters(options.depth.value))
     and identical(design.mortar, unit.to_millimeters(options.mortar.value))
     and design.stone_count == options.stones
-    and design.unit == unit
+    and design.notation.unit == unit
     and is_converted(design.key_width, options.key_width, unit)
     and is_converted(design.key_depth, options.key_depth, unit)
 }
@@ -111,8 +111,9 @@ fn main() -> u8 {
 
   options = cli.read<Options>("archstone") catch e { return cli.report(e) }
   unit = options.unit
+  notation = Notation.of(unit)
   opening = Opening.of(options.shape, options.span.value, options.rise?.value, unit) catch problem {
-    return refuse(refusals.wrong_shape(problem, options.shape, options.span.value, unit))
+    return refuse(refusals.wrong_shape(problem, options.shape, options.span.value, notation))
   }
 
   design = Design {
@@ -120,7 +121,7 @@ fn main() -> u8 {
     depth: unit.to_millimeters(options.depth.value),
     stone_count: options.stones,
     mortar: unit.to_millimeters(options.mortar.value),
-    unit,
+    notation,
     key_width: options.key_width.map(width => unit.to_millimeters(width.value)),
     key_depth: options.key_depth.map(depth => unit.to_millimeters(depth.value)),
   }

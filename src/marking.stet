@@ -19,9 +19,8 @@ pub fn mark(design: Design, position: Int, template: Template) -> List<Label> {
     }
 
     for edge in template.edges {
-      if not room.place(labels.along(edge.curve, wording.measurements(edge, design.unit), size)) {
-        fits = false
-      }
+      lines = wording.measurements(edge, design.notation)
+      if not room.place(labels.along(edge.curve, lines, size)) { fits = false }
     }
 
     if fits { break }

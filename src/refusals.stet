@@ -2,10 +2,10 @@
 import ./booklet { TooManySheets, max_sheets }
 import ./design { Design, Shape, ShapeProblem }
 import ./ring { KeystoneProblem, LostStone }
-import ./units { Exact, Length, Unit }
+import ./units { Exact, Length, Notation }
 
-pub fn wrong_shape(problem: ShapeProblem, shape: Shape, span: Length, unit: Unit) -> Text {
-  half = "half its span ({unit.in_full(unit.to_millimeters(span) / 2.0)})"
+pub fn wrong_shape(problem: ShapeProblem, shape: Shape, span: Length, notation: Notation) -> Text {
+  half = "half its span ({notation.in_full(notation.unit.to_millimeters(span) / 2.0)})"
   match problem {
     :no_rise => "a {shape.name} arch needs a --rise"
     :rise_is_not_half => "a semicircular arch's rise is exactly {half}. A lower arch is segmental, and a higher one is pointed"
@@ -28,7 +28,7 @@ pub fn wrong_keystone(problem: KeystoneProblem, design: Design) -> Text {
     :too_wide => no_width_works(design) else wide_keystone(design)
     :too_narrow => no_width_works(design) else too_small
     :too_shallow =>
-      "the keystone has to be at least {design.unit.rounded(shallowest_keystone(design))} deep"
+      "the keystone has to be at least {design.notation.rounded(shallowest_keystone(design))} deep"
   }
 }
 
@@ -46,7 +46,7 @@ fn no_width_works(design: Design) -> Text? {
 }
 
 fn wide_keystone(design: Design) -> Text {
-  widest = design.unit.rounded(widest_keystone(design, design.unit.last_place()))
+  widest = design.notation.rounded(widest_keystone(design, design.notation.last_place()))
   "the keystone would swallow the other stones. It can be at most {widest} wide"
 }
 
@@ -54,7 +54,7 @@ fn wide_keystone(design: Design) -> Text {
 fn widest_keystone(design: Design, step: Exact) -> F64 {
   claim result == 0.0 or ring.leaves_side_stones(design, result)
 
-  unit = design.unit
+  unit = design.notation.unit
   too_wide = Exact(1_000_000).units / step.units  // No span is wider.
   steps = last_that_fits(too_wide, count => {
     ring.leaves_side_stones(design, unit.to_millimeters(step * count))
@@ -64,7 +64,7 @@ fn widest_keystone(design: Design, step: Exact) -> F64 {
 }
 
 fn shallowest_keystone(design: Design) -> F64 {
-  design.unit.to_millimeters(design.unit.round_up(ring.least_key_depth(design)))
+  design.notation.unit.to_millimeters(design.notation.round_up(ring.least_key_depth(design)))
 }
 
 // Rule 8: a mason who tries a suggestion doesn't get that refusal again.
@@ -74,7 +74,7 @@ pub proof fn suggested_depth_is_enough(design: Design) {
 }
 
 pub proof fn suggested_width_leaves_room(design: Design) {
-  spec widest = widest_keystone(design, design.unit.last_place())
+  spec widest = widest_keystone(design, design.notation.last_place())
   spec retry = Design { ..design, key_width: widest }
   claim widest == 0.0 or not (ring.cut_stones(retry) fails KeystoneProblem.too_wide)
 }
@@ -82,9 +82,9 @@ pub proof fn suggested_width_leaves_room(design: Design) {
 pub fn lost_stone(lost: LostStone, design: Design) -> Text {
   if not fits(design, 0.0) { return too_small }
 
-  unit = design.unit
-  problem = "{unit.in_full(design.mortar)} of mortar would swallow stone {lost.position}, leaving no inner edge to cut"
-  "{problem}. With this many stones, the mortar can be at most {unit.rounded(thickest_mortar(design))}"
+  notation = design.notation
+  problem = "{notation.in_full(design.mortar)} of mortar would swallow stone {lost.position}, leaving no inner edge to cut"
+  "{problem}. With this many stones, the mortar can be at most {notation.rounded(thickest_mortar(design))}"
 }
 
 fn fits(design: Design, mortar: F64) -> Bool {
@@ -95,7 +95,7 @@ fn fits(design: Design, mortar: F64) -> Bool {
 // Searches the thicknesses that a label can show, between none, which fits, and the design's own,
 // which doesn't.
 fn thickest_mortar(design: Design) -> F64 {
-  step = design.unit.size / 10.0.powi(design.unit.places)
+  step = design.notation.unit.to_millimeters(design.notation.last_place())
   too_thick = (design.mortar / step).ceil().to_int() else panic("a thickness is limited")
   F64(last_that_fits(too_thick, count => fits(design, F64(count) * step))) * step
 }

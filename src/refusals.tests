@@ -1,33 +1,33 @@
 import ./design { Opening }
 import ./samples { KeyedSample, Sample, arch }
 
-// The last digit of a label in this unit, as NOTES.md gives it.
-table last_digit(unit: Unit) -> Exact {
+// The last digit of a label in this notation, as NOTES.md gives it.
+table last_digit(notation: Notation) -> Exact {
   :mm   => 0.1
   :cm   => 0.01
   :inch => 0.001
 }
 
 // The number that the mason reads in the refusal, and would type next.
-fn number_after(words: Str, reason: Str, unit: Unit) -> Exact {
+fn number_after(words: Str, reason: Str, notation: Notation) -> Exact {
   (_, some(rest)) = reason.cut_text(words) else panic("it suggests a length")
   [number, symbol, ..] = rest.words().list() else panic("the length has a unit")
-  expect symbol == unit.symbol
+  expect symbol == notation.unit.symbol
   Exact.read(number) else panic("it's a number")
 }
 
 fn suggested_mortar(design: Design) -> Exact {
-  number_after("at most ", lost_stone(LostStone { position: 1 }, design), design.unit)
+  number_after("at most ", lost_stone(LostStone { position: 1 }, design), design.notation)
 }
 
 test "the suggested mortar fits, and the next thickness doesn't" (sample: Sample) {
-  for unit in Unit.all {
-    design = Design { ..sample.design(), mortar: 10_000.0, unit }
+  for notation in Notation.all {
+    design = Design { ..sample.design(), mortar: 10_000.0, notation }
     if not fits(design, 0.0) { return }
 
     thickest = suggested_mortar(design)
-    expect fits(design, unit.to_millimeters(thickest))
-    expect not fits(design, unit.to_millimeters(thickest + last_digit(unit)))
+    expect fits(design, notation.unit.to_millimeters(thickest))
+    expect not fits(design, notation.unit.to_millimeters(thickest + last_digit(notation)))
   }
 }
 
@@ -36,8 +36,8 @@ test "the suggestion is the same however far over the limit the mortar was" {
   mortar = each(99.92, 100.0, 25_400_000.0)
   design = Design { ..arch(:semicircular, 200, 100, 50, 3, 0), mortar }
   expect suggested_mortar(design) == 99.9
-  expect suggested_mortar(Design { ..design, unit: :cm }) == 9.99
-  expect suggested_mortar(Design { ..design, unit: :inch }) == 3.933
+  expect suggested_mortar(Design { ..design, notation: :cm }) == 9.99
+  expect suggested_mortar(Design { ..design, notation: :inch }) == 3.933
 }
 
 fn refusal(design: Design) -> Text? {
@@ -52,25 +52,28 @@ fn refusal(design: Design) -> Text? {
 }
 
 fn with_width(design: Design, width: Exact) -> Design {
-  Design { ..design, key_width: design.unit.to_millimeters(width) }
+  Design { ..design, key_width: design.notation.unit.to_millimeters(width) }
 }
 
-test "the suggested width works, and the next one doesn't" (sample: KeyedSample, unit: Unit) {
-  design = with_width(Design { ..sample.design(), unit, key_depth: none }, 1_000_000)
+test "the suggested width works, and the next one doesn't" (
+  sample: KeyedSample,
+  notation: Notation,
+) {
+  design = with_width(Design { ..sample.design(), notation, key_depth: none }, 1_000_000)
   reason = wrong_keystone(:too_wide, design)
   if not reason.starts_with("the keystone") {
     // No width works, so the arch is refused as it is with neither option.
     expect refusal(design.with_plain_keystone()) == reason
-    expect refusal(Design { ..sample.design(), unit }) == reason
+    expect refusal(Design { ..sample.design(), notation }) == reason
     return
   }
 
-  widest = number_after("at most ", reason, unit)
-  expect ring.cut_stones(with_width(design, widest + last_digit(unit))) fails :too_wide
-  expect widest == 0 or ring.leaves_side_stones(design, unit.to_millimeters(widest))
+  widest = number_after("at most ", reason, notation)
+  expect ring.cut_stones(with_width(design, widest + last_digit(notation))) fails :too_wide
+  expect widest == 0 or ring.leaves_side_stones(design, notation.unit.to_millimeters(widest))
 
   // A narrower keystone may have no inner edge of its own.
-  if unit.to_millimeters(widest) >= 0.2 {
+  if notation.unit.to_millimeters(widest) >= 0.2 {
     expect ring.cut_stones(with_width(design, widest)) succeeds
   }
 }
@@ -87,22 +90,26 @@ test "a width is suggested if one works, even though the plain arch is refused" 
 
 test "the widest keystone is rounded down even where that leaves nothing" {
   opening = Opening.of(:pointed, 0.05, 1000, :mm)
-  design = Design { opening, depth: 1.0, stone_count: 3, mortar: 0.0, unit: :mm }
+  design = Design { opening, depth: 1.0, stone_count: 3, mortar: 0.0, notation: :mm }
   expect wrong_keystone(:too_wide, with_width(design, 1)).ends_with("at most 0.0 mm wide")
   expect ring.cut_stones(with_width(design, 0.04)) succeeds
 }
 
 fn with_depth(design: Design, depth: Exact) -> Design {
-  Design { ..design, key_depth: design.unit.to_millimeters(depth) }
+  Design { ..design, key_depth: design.notation.unit.to_millimeters(depth) }
 }
 
-test "the suggested depth works, and the one before doesn't" (sample: KeyedSample, unit: Unit) {
-  design = Design { ..sample.design(), unit, key_depth: none }
+test "the suggested depth works, and the one before doesn't" (
+  sample: KeyedSample,
+  notation: Notation,
+) {
+  design = Design { ..sample.design(), notation, key_depth: none }
   _ = ring.cut_stones(design) catch _ { return }
 
-  least = number_after("at least ", wrong_keystone(:too_shallow, with_depth(design, 0.001)), unit)
+  least =
+    number_after("at least ", wrong_keystone(:too_shallow, with_depth(design, 0.001)), notation)
   expect ring.cut_stones(with_depth(design, least)) succeeds
-  expect ring.cut_stones(with_depth(design, least - last_digit(unit))) fails :too_shallow
+  expect ring.cut_stones(with_depth(design, least - last_digit(notation))) fails :too_shallow
 }
 
 // The joint rises 4 in 5, so the neighbor's outer corner is a whole number above the crown.

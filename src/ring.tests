@@ -193,7 +193,7 @@ test "everyday arches with a narrow or a wide keystone, flat-topped or not" {
 // Near the end of a semicircle, an error in the last place of the radius moves a corner a long way.
 test "a keystone as wide as the span is too wide, however large the arch" {
   opening = Opening.of(:semicircular, Exact(each(999_980..=1_000_000)), none, :inch)
-  design = Design { opening, depth: 250.0, stone_count: 3, mortar: 0.0, unit: :inch }
+  design = Design { opening, depth: 250.0, stone_count: 3, mortar: 0.0, notation: :inch }
   expect cut_stones(Design { ..design, key_width: opening.span }) fails :too_wide
 }
 
@@ -268,8 +268,8 @@ test "mortar that's as thick as the span leaves no room beside a keystone" {
 
 test "a keystone whose flat top is a hair under 0.1 mm is too narrow" {
   opening = Opening.of(:segmental, 999_989, 0.000001, :mm)
-  design = Design { opening, depth: 100.0, stone_count: 3, mortar: 0.0, unit: :mm }
-  key_width = design.unit.to_millimeters(0.099999)
+  design = Design { opening, depth: 100.0, stone_count: 3, mortar: 0.0, notation: :mm }
+  key_width = design.notation.unit.to_millimeters(0.099999)
   expect cut_stones(Design { ..design, key_width, key_depth: 200.0 }) fails :too_narrow
 }
 

@@ -8,7 +8,7 @@ pub fn arch(shape: Shape, span: Int, rise: Int, depth: Int, stones: Int, mortar:
     panic("the shape is possible")
   }
 
-  Design { opening, depth: F64(depth), stone_count: stones, mortar: F64(mortar), unit: :mm }
+  Design { opening, depth: F64(depth), stone_count: stones, mortar: F64(mortar), notation: :mm }
 }
 
 type Dimension = Int where 1 <= it <= 3000

@@ -5,7 +5,7 @@ import ./paper { Grid, Paper, margin, overlap }
 import ./pdf { Page }
 import ./plane { Point, point, polygon }
 import ./template { Template }
-import ./units { Unit }
+import ./units { Notation }
 import ./wording
 
 const joining_help =
@@ -29,7 +29,7 @@ pub fn draw(design: Design, position: Int, template: Template, paper: Paper) -> 
       page.outline(paper.window().outline(), :frame)
       draw_heading(edit page, design, position, template, paper)
       draw_sheet_number(edit page, grid, row, column, paper)
-      draw_rulers(edit page, design.unit, paper)
+      draw_rulers(edit page, design.notation, paper)
       pages.push(page)
     }
   }
@@ -50,7 +50,7 @@ fn draw_heading(edit page: Page, design: Design, position: Int, template: Templa
   arch = "{wording.arch_name(design)}, {wording.ring_name(design)}"
   page.text_within(arch, heading_at(paper, 9.0), 3.0, width)
 
-  for index, line in wording.edge_lines(template.edges, design.unit) {
+  for index, line in wording.edge_lines(template.edges, design.notation) {
     indent = point(F64(index % 2) * width / 2.0, 0.0)
     start = heading_at(paper, 14.0 + 3.7 * F64(index / 2)) + indent
     page.text_within(line, start, 3.0, width * 0.48)
@@ -96,7 +96,8 @@ fn draw_seam(edit drawing: Page, from: Point, to: Point) {
 }
 
 // There's a ruler each way, because a printer can stretch a page in just one direction.
-fn draw_rulers(edit page: Page, unit: Unit, paper: Paper) {
+fn draw_rulers(edit page: Page, notation: Notation, paper: Paper) {
+  unit = notation.unit
   (length, divisions) = if unit == :inch { (4.0 * unit.size, 4) } else { (100.0, 10) }
   window = paper.window()
   draw_ruler(edit page, point(window.low.x, margin), point(length, 0.0), divisions, point(0.0, 2.5))
@@ -104,7 +105,7 @@ fn draw_rulers(edit page: Page, unit: Unit, paper: Paper) {
 
   start = point(window.low.x + length + 3.0, margin + 0.5)
   page.text_within(
-    "Print at 100%: each ruler is {unit.in_full(length)}",
+    "Print at 100%: each ruler is {notation.in_full(length)}",
     start,
     3.0,
     window.high.x - start.x,

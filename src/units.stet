@@ -28,17 +28,31 @@ pub fn Unit.to_millimeters(self, number: Exact) -> F64 {
   F64(number) * @size
 }
 
+// How lengths are shown.
+pub table Notation | unit: Unit {
+  mm               | :mm
+  cm               | :cm
+  inch             | :inch
+}
+
+pub table Notation.of(unit: Unit) -> Notation {
+  :mm   => :mm
+  :cm   => :cm
+  :inch => :inch
+}
+
 // The last place of a label, as a number that the mason can type.
-pub fn Unit.last_place(self) -> Exact { Exact.units(10.pow(Exact.places - @places)) }
+pub fn Notation.last_place(self) -> Exact { Exact.units(10.pow(Exact.places - @unit.places)) }
 
 // The shortest length that a label can show and that's at least this long.
-pub fn Unit.round_up(self, millimeters: F64) -> Exact {
-  claim not (@to_millimeters(result) < millimeters)
+pub fn Notation.round_up(self, millimeters: F64) -> Exact {
+  claim not (@unit.to_millimeters(result) < millimeters)
 
   step = @last_place()
-  steps = (millimeters / @to_millimeters(step)).floor().to_int() else panic("a length is limited")
+  steps =
+    (millimeters / @unit.to_millimeters(step)).floor().to_int() else panic("a length is limited")
   var length = step * steps
-  while @to_millimeters(length) < millimeters { length += step }
+  while @unit.to_millimeters(length) < millimeters { length += step }
   length
 }
 
@@ -47,22 +61,22 @@ const hair = 1e-7
 
 // Shows a length that was worked out, as finely as anyone can cut stone. A half is rounded up, even
 // if it came out a hair short, so that equal lengths get the same label.
-pub fn Unit.rounded(self, millimeters: F64) -> Text {
-  "{(millimeters / @size + hair).to_fixed(@places)} {@symbol}"
+pub fn Notation.rounded(self, millimeters: F64) -> Text {
+  "{(millimeters / @unit.size + hair).to_fixed(@unit.places)} {@unit.symbol}"
 }
 
 // Shows a length that the mason gave, or half of one, with nothing rounded away.
-pub fn Unit.in_full(self, millimeters: F64) -> Text {
-  "{(millimeters / @size).to_fixed(7).without_trailing_zeros()} {@symbol}"
+pub fn Notation.in_full(self, millimeters: F64) -> Text {
+  "{(millimeters / @unit.size).to_fixed(7).without_trailing_zeros()} {@unit.symbol}"
 }
 
-expect Unit.all.map(unit => unit.last_place()) == [0.1, 0.01, 0.001]
-expect Unit.cm.round_up(123.41) == 12.35
-expect Unit.mm.round_up(100.0) == 100
-expect Unit.mm.rounded(174.46) == "174.5 mm"
-expect Unit.cm.rounded(174.46) == "17.45 cm"
-expect Unit.inch.rounded(254.0) == "10.000 in"
-expect Unit.mm.rounded(250.05 - 1e-12) == "250.1 mm"
-expect Unit.mm.rounded(250.049999) == "250.0 mm"
-expect Unit.mm.in_full(1200.0) == "1200 mm"
-expect Unit.inch.in_full(Unit.inch.to_millimeters(0.375) / 2.0) == "0.1875 in"
+expect Notation.all.map(notation => notation.last_place()) == [0.1, 0.01, 0.001]
+expect Notation.cm.round_up(123.41) == 12.35
+expect Notation.mm.round_up(100.0) == 100
+expect Notation.mm.rounded(174.46) == "174.5 mm"
+expect Notation.cm.rounded(174.46) == "17.45 cm"
+expect Notation.inch.rounded(254.0) == "10.000 in"
+expect Notation.mm.rounded(250.05 - 1e-12) == "250.1 mm"
+expect Notation.mm.rounded(250.049999) == "250.0 mm"
+expect Notation.mm.in_full(1200.0) == "1200 mm"
+expect Notation.inch.in_full(Unit.inch.to_millimeters(0.375) / 2.0) == "0.1875 in"

@@ -3,16 +3,16 @@ import ./arc { Arc }
 import ./design { Design }
 import ./plane { Rectangle }
 import ./stone { Edge, Stone }
-import ./units { Unit }
+import ./units { Notation }
 
 pub fn arch_name(design: Design) -> Text {
-  (opening, unit) = (design.opening, design.unit)
-  "{opening.shape.name} arch, span {unit.in_full(opening.span)}, rise {unit.in_full(opening.rise)}"
+  (opening, notation) = (design.opening, design.notation)
+  "{opening.shape.name} arch, span {notation.in_full(opening.span)}, rise {notation.in_full(opening.rise)}"
 }
 
 pub fn ring_name(design: Design) -> Text {
   stones = design.stone_count.with_noun("stone", "stones")
-  "{stones}, depth {design.unit.in_full(design.depth)}, mortar {design.unit.in_full(design.mortar)}"
+  "{stones}, depth {design.notation.in_full(design.depth)}, mortar {design.notation.in_full(design.mortar)}"
 }
 
 pub fn stone_name(design: Design, position: Int) -> Text {
@@ -30,18 +30,18 @@ pub fn place(design: Design, position: Int) -> Text {
 }
 
 // An edge's length, and for an arc also the straight distance that a rule can check.
-pub fn measurements(edge: Edge, unit: Unit) -> List<Text> {
-  length = "{edge.side.label} {unit.rounded(edge.curve.length())}"
+pub fn measurements(edge: Edge, notation: Notation) -> List<Text> {
+  length = "{edge.side.label} {notation.rounded(edge.curve.length())}"
   if edge.curve.is_straight() {
     [length]
   } else {
-    [length, "chord {unit.rounded(edge.curve.chord())}"]
+    [length, "chord {notation.rounded(edge.curve.chord())}"]
   }
 }
 
 // A line for each edge.
-pub fn edge_lines(edges: [Edge], unit: Unit) -> List<Text> {
-  edges.sorted_by(edge => Int(edge.side)).map(edge => measurements(edge, unit).join(", "))
+pub fn edge_lines(edges: [Edge], notation: Notation) -> List<Text> {
+  edges.sorted_by(edge => Int(edge.side)).map(edge => measurements(edge, notation).join(", "))
 }
 
 // Neighboring stones that have the same shape, by position.
@@ -71,17 +71,16 @@ pub fn Run.name(self) -> Text {
 // Where to strike the arcs from, and where the supports have to be for the opening to come out
 // right.
 pub fn setting_out(design: Design) -> List<Text> {
-  (arc, unit) = (Arc.of(design.opening), design.unit)
+  (arc, notation) = (Arc.of(design.opening), design.notation)
   center = arc.center()
-  radii =
-    "Radius: {unit.rounded(arc.radius)} inner, {unit.rounded(arc.radius + design.depth)} outer"
+  radii = "Radius: {notation.rounded(arc.radius)} inner, {notation.rounded(arc.radius + design.depth)} outer"
   centers = match design.opening.shape {
     :semicircular => "Center: the middle of the span, on the springing line"
-    :segmental => "Center: {unit.rounded(center.y.abs())} below the middle of the span"
-    :pointed => "Centers: on the springing line, each {unit.rounded(center.x.abs())} past the middle of the span"
+    :segmental => "Center: {notation.rounded(center.y.abs())} below the middle of the span"
+    :pointed => "Centers: on the springing line, each {notation.rounded(center.x.abs())} past the middle of the span"
   }
 
-  half_joint = unit.in_full(design.mortar / 2.0)
+  half_joint = notation.in_full(design.mortar / 2.0)
   supports = if design.opening.shape == :segmental {
     slope = (90.0 - arc.sweep.to_degrees()).to_fixed(2)
     "{slope} degrees from level, {half_joint} back from the radius through the span's end"
@@ -93,8 +92,8 @@ pub fn setting_out(design: Design) -> List<Text> {
 }
 
 // What to order for a keystone, which is measured as it stands in the arch.
-pub fn keystone_order(keystone: Stone, unit: Unit) -> Text {
+pub fn keystone_order(keystone: Stone, notation: Notation) -> Text {
   size = Rectangle.around(keystone.outline()).size()
-  block = "a block {unit.rounded(size.x)} wide and {unit.rounded(size.y)} high"
-  "Keystone: {unit.rounded(keystone.base().length())} wide at the opening, from {block}"
+  block = "a block {notation.rounded(size.x)} wide and {notation.rounded(size.y)} high"
+  "Keystone: {notation.rounded(keystone.base().length())} wide at the opening, from {block}"
 }

@@ -54,17 +54,17 @@ test "the setting-out notes of arches with 3-4-5 triangles in them" {
   ]
 }
 
-test "the keystone fits its block, and no smaller one" (sample: KeyedSample, unit: Unit) {
+test "the keystone fits its block, and no smaller one" (sample: KeyedSample, notation: Notation) {
   design = sample.design()
   stones = ring.cut_stones(design) catch _ { return }
   keystone = stones[stones.size / 2]
-  numbers = keystone_order(keystone, unit).words().filter_map(word => word.to_float())
+  numbers = keystone_order(keystone, notation).words().filter_map(word => word.to_float())
   [width, block_width, block_height] =
-    numbers.map(number => number * unit.size) else panic("it gives three lengths")
+    numbers.map(number => number * notation.unit.size) else panic("it gives three lengths")
 
   places = keystone.outline()
     .flat_map(curve => List.filled_by(21, step => curve.point_at(F64(step) / 20.0)))
-  rounding = unit.size / 10.0.powi(unit.places) / 2.0 + 1e-5
+  rounding = notation.unit.size / 10.0.powi(notation.unit.places) / 2.0 + 1e-5
   expect width.is_near(design.key_width else keystone.base().x, rounding)
   expect block_width.is_near(spread(places.map(place => place.x)), rounding)
   expect block_height.is_near(spread(places.map(place => place.y)), rounding)
