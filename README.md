@@ -7,7 +7,7 @@ Build it with `stet release -o out/archstone`, and then:
 
     out/archstone semicircular --span 1200 --depth 250 --stones 9 --mortar 10
     out/archstone pointed --span 1200 --rise 1000 --depth 250 --stones 9 --mortar 10 --paper a3 -o door.pdf
-    out/archstone segmental --span 72 --rise 12 --depth 10 --stones 13 --mortar 0.375 --unit inch --paper letter
+    out/archstone segmental --span 72 --rise 12 --depth 10 --stones 13 --mortar 3/8 --unit inch --fractions --paper letter
     out/archstone semicircular --span 1200 --depth 250 --stones 9 --mortar 10 --key-width 260 --key-depth 350
 
 | Shape | Its rise | Its top |
@@ -23,6 +23,8 @@ Build it with `stet release -o out/archstone`, and then:
   stones, 3 or more. The cutting list then says what block to order for the keystone.
 - `--unit` is `mm` (the default), `cm` or `inch`, for every length. A length is a decimal, or a fraction
   such as `3/8` or `72-1/2` whose bottom is 2, 4, 8, 16, 32 or 64.
+- `--fractions` shows lengths as a tape does, in sixteenths of an inch, and needs `--unit inch`. Only the
+  labels and messages change, so the outlines are as exact as ever.
 - `--paper` is `a4` (the default), `a3`, `a2`, `a1`, `a0`, `letter` or `tabloid`.
 - `-o` names the PDF, which is `arch.pdf` by default. A file of that name is replaced. With
   `-o /dev/stdout`, the PDF can be piped to a printer, and the cutting list goes to standard error.

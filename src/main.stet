@@ -23,9 +23,10 @@ data Options {
   // gives the keystone a flat top, this far above the crown of the opening
   key_depth: TypedLength?,
   unit: Unit = :mm,    // the unit of every length, here and on the drawings
+  fractions: Bool,     // show lengths in sixteenths and not as decimals. It needs --unit inch
   paper: Paper = :a4,  // the size of the sheets
   out: cli.File?,      // the PDF to write (arch.pdf by default)
-}
+} where not fractions or unit == :inch, "--fractions needs --unit inch"
 
 Options is cli.Cli {
   shape as "SHAPE",
@@ -53,6 +54,7 @@ spec fn is_asked_for(design: Design, options: Options) -> Bool {
     and identical(design.mortar, unit.to_millimeters(options.mortar.value))
     and design.stone_count == options.stones
     and design.notation.unit == unit
+    and (design.notation == :fractions) == options.fractions
     and is_converted(design.key_width, options.key_width, unit)
     and is_converted(design.key_depth, options.key_depth, unit)
 }
@@ -111,7 +113,7 @@ fn main() -> u8 {
 
   options = cli.read<Options>("archstone") catch e { return cli.report(e) }
   unit = options.unit
-  notation = Notation.of(unit)
+  notation = if options.fractions { Notation.fractions } else { Notation.decimals(unit) }
   opening = Opening.of(options.shape, options.span.value, options.rise?.value, unit) catch problem {
     return refuse(refusals.wrong_shape(problem, options.shape, options.span.value, notation))
   }

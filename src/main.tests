@@ -441,3 +441,146 @@ test "any other fraction is a mistake in the command line" with scenarios {
     }
   })
 }
+
+test "--fractions shows a segmental arch and its keystone in sixteenths" with scenarios {
+  with_tool(() => {
+    listing = """
+      A segmental arch, span 72 in, rise 12 in
+      13 stones, depth 10 in, mortar 3/8 in
+      Radius: 60 in inner, 70 in outer
+      Center: 48 in below the middle of the span
+      Supports: 53.13 degrees from level, 3/16 in back from the radius through the span's end
+      Keystone: 8 in wide at the opening, from a block 10 in wide and 14-1/8 in high
+
+      Stones 1 to 6, all alike (pages 2 to 7)
+        inner arc 5-3/8 in, chord 5-3/8 in
+        outer arc 6-5/16 in, chord 6-5/16 in
+        left joint 10 in
+        right joint 10 in
+
+      Stone 7 (page 8)
+        inner arc 8 in, chord 8 in
+        top 10 in
+        left joint 14-3/16 in
+        right joint 14-3/16 in
+
+      Stones 8 to 13, all alike (pages 9 to 14)
+        inner arc 5-3/8 in, chord 5-3/8 in
+        outer arc 6-5/16 in, chord 6-5/16 in
+        left joint 10 in
+        right joint 10 in
+
+      Wrote 14 pages to arch.pdf. Print on a0 paper at 100%.
+
+      """
+    arguments = "segmental --span 72 --rise 12 --depth 10 --stones 13 --mortar 0.375 --key-width 8 --key-depth 14 --unit inch --paper a0 --fractions"
+    expect run_command(arguments) == CommandResult { stdout: listing }
+  })
+}
+
+test "--fractions shows a pointed arch's setback in thirty-seconds" with scenarios {
+  with_tool(() => {
+    listing = """
+      A pointed arch, span 36-1/2 in, rise 30-1/4 in
+      9 stones, depth 8 in, mortar 3/16 in
+      Radius: 34-3/16 in inner, 42-3/16 in outer
+      Centers: on the springing line, each 15-15/16 in past the middle of the span
+      Supports: level, 3/32 in below the springing line
+      Keystone: 6-1/2 in wide at the opening, from a block 23-13/16 in wide and 12-11/16 in high
+
+      Stones 1 to 4, all alike (pages 2 to 5)
+        inner arc 8-1/8 in, chord 8-1/8 in
+        outer arc 10-1/16 in, chord 10-1/16 in
+        left joint 8 in
+        right joint 8 in
+
+      Stone 5 (page 6)
+        left inner arc 3-13/16 in, chord 3-13/16 in
+        right inner arc 3-13/16 in, chord 3-13/16 in
+        top 23-13/16 in
+        left joint 15-3/8 in
+        right joint 15-3/8 in
+
+      Stones 6 to 9, all alike (pages 7 to 10)
+        inner arc 8-1/8 in, chord 8-1/8 in
+        outer arc 10-1/16 in, chord 10-1/16 in
+        left joint 8 in
+        right joint 8 in
+
+      Wrote 10 pages to arch.pdf. Print on a0 paper at 100%.
+
+      """
+    arguments = "pointed --span 36-1/2 --rise 30-1/4 --depth 8 --stones 9 --mortar 3/16 --key-width 6-1/2 --key-depth 10-3/4 --unit inch --paper a0 --fractions"
+    expect run_command(arguments) == CommandResult { stdout: listing }
+  })
+}
+
+test "--fractions leaves a decimal that isn't in sixty-fourths, and rounds a half up"
+    with scenarios {
+  with_tool(() => {
+    listing = """
+      A semicircular arch, span 48.1 in, rise 24.05 in
+      7 stones, depth 8-1/32 in, mortar 0 in
+      Radius: 24-1/16 in inner, 32-1/16 in outer
+      Center: the middle of the span, on the springing line
+      Supports: level, 0 in below the springing line
+
+      Stones 1 to 7, all alike (pages 2 to 8)
+        inner arc 10-13/16 in, chord 10-11/16 in
+        outer arc 14-3/8 in, chord 14-1/4 in
+        left joint 8-1/16 in
+        right joint 8-1/16 in
+
+      Wrote 8 pages to arch.pdf. Print on a0 paper at 100%.
+
+      """
+    arguments = "semicircular --span 48.1 --depth 8-1/32 --stones 7 --mortar 0 --unit inch --paper a0 --fractions"
+    expect run_command(arguments) == CommandResult { stdout: listing }
+  })
+}
+
+test "--fractions needs inches, even for an arch that would be refused" with scenarios {
+  arch = "{each("semicircular", "pointed")} --span 120 --depth 25 --stones 9 --mortar 1/2"
+  unit = each("", " --unit mm", " --unit cm")
+  with_tool(() => {
+    expect run_command("{arch}{unit} --paper a0 --fractions") == CommandResult {
+      exit_code: 2,
+      stderr: "archstone: --fractions needs --unit inch (see --help)\n",
+    }
+  })
+}
+
+const in_fractions = "--unit inch --paper a0 --fractions"
+
+test "a refusal shows half the span as a fraction" with scenarios {
+  with_tool(
+    () => expect_refusal(
+      "semicircular --span 36-1/8 --rise 18 --depth 8 --stones 9 --mortar 1/4 {in_fractions}",
+      "a semicircular arch's rise is exactly half its span (18-1/16 in). A lower arch is segmental, and a higher one is pointed",
+    )
+  )
+}
+
+// The limits are 3.9966, 7.9999 and 1.1962 in, and the nearest sixteenth to each would be refused.
+test "a refusal suggests a sixteenth that works" with scenarios {
+  (option, wrong, right, reason) = each(
+    (
+      "--mortar",
+      "4-1/64",
+      "3-15/16",
+      "4-1/64 in of mortar would swallow stone 1, leaving no inner edge to cut. With this many stones, the mortar can be at most 3-15/16 in",
+    ),
+    (
+      "--mortar 0 --key-width",
+      "8",
+      "7-15/16",
+      "the keystone would swallow the other stones. It can be at most 7-15/16 in wide",
+    ),
+    ("--mortar 0 --key-depth", "1-3/16", "1-1/4", "the keystone has to be at least 1-1/4 in deep"),
+  )
+  with_tool(() => {
+    arch = "semicircular --span 8 --depth 2 --stones 3 {in_fractions}"
+    expect_refusal("{arch} {option} {wrong}", reason)
+    expect run_command("{arch} {option} {right}").exit_code == 0
+  })
+}

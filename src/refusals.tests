@@ -1,11 +1,13 @@
 import ./design { Opening }
 import ./samples { KeyedSample, Sample, arch }
+import ./typed { Number }
 
 // The last digit of a label in this notation, as NOTES.md gives it.
 table last_digit(notation: Notation) -> Exact {
-  :mm   => 0.1
-  :cm   => 0.01
-  :inch => 0.001
+  :mm        => 0.1
+  :cm        => 0.01
+  :inch      => 0.001
+  :fractions => 0.0625
 }
 
 // The number that the mason reads in the refusal, and would type next.
@@ -13,7 +15,7 @@ fn number_after(words: Str, reason: Str, notation: Notation) -> Exact {
   (_, some(rest)) = reason.cut_text(words) else panic("it suggests a length")
   [number, symbol, ..] = rest.words().list() else panic("the length has a unit")
   expect symbol == notation.unit.symbol
-  Exact.read(number) else panic("it's a number")
+  (Number.read(number) else panic("it can be typed")).value
 }
 
 fn suggested_mortar(design: Design) -> Exact {
@@ -38,6 +40,7 @@ test "the suggestion is the same however far over the limit the mortar was" {
   expect suggested_mortar(design) == 99.9
   expect suggested_mortar(Design { ..design, notation: :cm }) == 9.99
   expect suggested_mortar(Design { ..design, notation: :inch }) == 3.933
+  expect suggested_mortar(Design { ..design, notation: :fractions }) == 3.875
 }
 
 fn refusal(design: Design) -> Text? {
@@ -93,6 +96,9 @@ test "the widest keystone is rounded down even where that leaves nothing" {
   design = Design { opening, depth: 1.0, stone_count: 3, mortar: 0.0, notation: :mm }
   expect wrong_keystone(:too_wide, with_width(design, 1)).ends_with("at most 0.0 mm wide")
   expect ring.cut_stones(with_width(design, 0.04)) succeeds
+
+  in_fractions = with_width(Design { ..design, notation: :fractions }, 1)
+  expect wrong_keystone(:too_wide, in_fractions).ends_with("at most 0 in wide")
 }
 
 fn with_depth(design: Design, depth: Exact) -> Design {

@@ -28,21 +28,25 @@ pub fn Unit.to_millimeters(self, number: Exact) -> F64 {
   F64(number) * @size
 }
 
-// How lengths are shown.
+// How lengths are shown: as decimals in a unit, or as fractions of an inch.
 pub table Notation | unit: Unit {
   mm               | :mm
   cm               | :cm
   inch             | :inch
+  fractions        | :inch
 }
 
-pub table Notation.of(unit: Unit) -> Notation {
+pub table Notation.decimals(unit: Unit) -> Notation {
   :mm   => :mm
   :cm   => :cm
   :inch => :inch
 }
 
 // The last place of a label, as a number that the mason can type.
-pub fn Notation.last_place(self) -> Exact { Exact.units(10.pow(Exact.places - @unit.places)) }
+pub fn Notation.last_place(self) -> Exact {
+  if self == :fractions { return Exact(1).div(16, :down) }
+  Exact.units(10.pow(Exact.places - @unit.places))
+}
 
 // The shortest length that a label can show and that's at least this long.
 pub fn Notation.round_up(self, millimeters: F64) -> Exact {
@@ -62,15 +66,43 @@ const hair = 1e-7
 // Shows a length that was worked out, as finely as anyone can cut stone. A half is rounded up, even
 // if it came out a hair short, so that equal lengths get the same label.
 pub fn Notation.rounded(self, millimeters: F64) -> Text {
-  "{(millimeters / @unit.size + hair).to_fixed(@unit.places)} {@unit.symbol}"
+  length = millimeters / @unit.size + hair
+  number = if self == :fractions {
+    nearest_fraction(length, 16)
+  } else {
+    length.to_fixed(@unit.places)
+  }
+
+  "{number} {@unit.symbol}"
 }
 
 // Shows a length that the mason gave, or half of one, with nothing rounded away.
 pub fn Notation.in_full(self, millimeters: F64) -> Text {
-  "{(millimeters / @unit.size).to_fixed(7).without_trailing_zeros()} {@unit.symbol}"
+  length = millimeters / @unit.size
+  is_in_sixty_fourths = length.is_near((length * 64.0).round() / 64.0, hair)
+  number = if self == :fractions and is_in_sixty_fourths {
+    nearest_fraction(length, 64)
+  } else {
+    length.to_fixed(7).without_trailing_zeros()
+  }
+
+  "{number} {@unit.symbol}"
 }
 
-expect Notation.all.map(notation => notation.last_place()) == [0.1, 0.01, 0.001]
+// Writes a length to the nearest 1/`bottom`, in lowest terms: 5-3/8, 3/16 or 60. The count of parts
+// stays a float, since a radius can have more sixteenths than an Int holds.
+fn nearest_fraction(length: F64, bottom: Int) -> Text {
+  parts = (length * F64(bottom)).round()
+  whole = (parts / F64(bottom)).floor()
+  top = (parts - whole * F64(bottom)).to_int() else panic("a length is finite")
+  if top == 0 { return whole.to_fixed(0) }
+
+  common = top.gcd(bottom)
+  fraction = "{top / common}/{bottom / common}"
+  if whole == 0.0 { fraction } else { "{whole.to_fixed(0)}-{fraction}" }
+}
+
+expect Notation.all.map(notation => notation.last_place()) == [0.1, 0.01, 0.001, 0.0625]
 expect Notation.cm.round_up(123.41) == 12.35
 expect Notation.mm.round_up(100.0) == 100
 expect Notation.mm.rounded(174.46) == "174.5 mm"

@@ -1,5 +1,6 @@
 import ./ring
 import ./samples { KeyedSample, Sample, arch }
+import ./typed { Number }
 
 test "the runs list each stone once, and their stones are alike" (sample: Sample) {
   expect_true_runs(sample.design())
@@ -58,13 +59,14 @@ test "the keystone fits its block, and no smaller one" (sample: KeyedSample, not
   design = sample.design()
   stones = ring.cut_stones(design) catch _ { return }
   keystone = stones[stones.size / 2]
-  numbers = keystone_order(keystone, notation).words().filter_map(word => word.to_float())
-  [width, block_width, block_height] =
-    numbers.map(number => number * notation.unit.size) else panic("it gives three lengths")
+  numbers = keystone_order(keystone, notation).words().filter_map(word => Number.read(word))
+  [width, block_width, block_height] = numbers.map(
+    number => notation.unit.to_millimeters(number.value)
+  ) else panic("it gives three lengths")
 
   places = keystone.outline()
     .flat_map(curve => List.filled_by(21, step => curve.point_at(F64(step) / 20.0)))
-  rounding = notation.unit.size / 10.0.powi(notation.unit.places) / 2.0 + 1e-5
+  rounding = notation.unit.to_millimeters(notation.last_place()) / 2.0 + 1e-5
   expect width.is_near(design.key_width else keystone.base().x, rounding)
   expect block_width.is_near(spread(places.map(place => place.x)), rounding)
   expect block_height.is_near(spread(places.map(place => place.y)), rounding)
