@@ -168,3 +168,22 @@ fn expect_labeled_as_listed(design: Design) {
     }
   }
 }
+
+// Each page without its text, or none if the arch is refused.
+fn drawn_lines(design: Design) -> List<Text>? {
+  stones = ring.cut_stones(design) catch _ { return none }
+  booklet = Booklet.of(design, stones, :a0) catch _ { return none }
+  booklet.pdf().split_text("\nendstream").filter_map(page => {
+    commands = try page.cut_text("\nstream\n").1
+    commands.lines().filter(line => not line.starts_with("BT ")).join("\n")
+  })
+}
+
+test "fractions change nothing but the text" (plain: Sample, keyed: KeyedSample) {
+  for design in [plain.design(), keyed.design()] {
+    expect drawn_lines(Design { ..design, notation: :fractions })
+      == drawn_lines(Design { ..design, notation: :inch })
+  }
+}
+
+expect drawn_lines(arch(:pointed, 1200, 1000, 250, 9, 10))?.size == 10

@@ -10,12 +10,14 @@ import math
 import os
 import re
 import subprocess
+from fractions import Fraction
 
 from pdf_reader import read_pages
 
 TOLERANCE = 0.02
-ROUNDED = 0.05 + TOLERANCE  # For a label, which shows tenths of a millimeter.
-UNITS = {"mm": ("mm", 1), "cm": ("cm", 10), "inch": ("in", 25.4)}
+
+# "fractions" stands for inches with --fractions.
+UNITS = {"mm": ("mm", 1), "cm": ("cm", 10), "inch": ("in", 25.4), "fractions": ("in", 25.4)}
 
 # The standard sizes, upright. ISO 216 gives them in millimeters, and ANSI in inches.
 PAPERS = {
@@ -45,12 +47,22 @@ def unit(vector):
     return vector / abs(vector)
 
 
+def rounding(unit_name):
+    """How far a label may be off. It shows tenths of a millimeter, or sixteenths of an inch."""
+    return (25.4 / 32 if unit_name == "fractions" else 0.05) + TOLERANCE
+
+
+def value_of(number):
+    return float(sum(map(Fraction, str(number).split("-"))))
+
+
 def length_in(text, pattern, unit_name):
     """Reads the length that's at the {} in a pattern, in millimeters. It has to be in this unit."""
     symbol, size = UNITS[unit_name]
-    found = re.search(pattern.format(rf"([\d.]+) {symbol}\b"), text, re.M)
+    number = r"\d+|(?:\d+-)?\d+/\d+" if unit_name == "fractions" else r"[\d.]+"
+    found = re.search(pattern.format(rf"({number}) {symbol}\b"), text, re.M)
     assert found, f"no {pattern!r} in {symbol}, in {text!r}"
-    return float(found[1]) * size
+    return value_of(found[1]) * size
 
 
 def check_paper(page, paper):
@@ -143,14 +155,14 @@ def tape(sheets):
 def check_rulers(sheet, unit_name):
     """There's a ruler each way, as long as the caption says."""
     stated = length_in(sheet.notes(), "Print at 100%: each ruler is {}$", unit_name)
-    near(stated, 101.6 if unit_name == "inch" else 100, "the rulers' caption", 1e-9)
+    near(stated, 101.6 if unit_name in ("inch", "fractions") else 100, "the rulers' caption", 1e-9)
     lines = [stroke.corners() for stroke in sheet.strokes if not stroke.is_closed and not stroke.is_clipped]
     across, up = [end - start for start, end in lines if abs(end - start) > 5]
     near(across, stated, "the level ruler", 0.001)
     near(up, stated * 1j, "the upright ruler", 0.001)
 
     # Each is marked in inches or centimeters.
-    step = 25.4 if unit_name == "inch" else 10
+    step = 25.4 if unit_name in ("inch", "fractions") else 10
     ticks = [start for start, end in lines if abs(end - start) <= 5]
     rulers = [(start, end) for start, end in lines if abs(end - start) > 5]
     marks = [start + unit(end - start) * step * n for start, end in rulers for n in range(round(stated / step) + 1)]
@@ -189,10 +201,10 @@ def check_lengths(text, edges, unit_name):
     """Each edge has a line that gives its length, and an arc's also gives its chord."""
     for name, edge in edges.items():
         length = sum(abs(b - a) for a, b in zip(edge, edge[1:]))
-        near(length_in(text, f"^ *{name} {{}}", unit_name), length, name, ROUNDED)
+        near(length_in(text, f"^ *{name} {{}}", unit_name), length, name, rounding(unit_name))
         if "arc" in name:
             chord = length_in(text, f"^ *{name} .*, chord {{}}$", unit_name)
-            near(chord, abs(edge[-1] - edge[0]), f"the chord of {name}", ROUNDED)
+            near(chord, abs(edge[-1] - edge[0]), f"the chord of {name}", rounding(unit_name))
 
 
 def title_of(position, count):
@@ -235,8 +247,8 @@ def check_cut_out(sheets, edges, title, unit_name):
 
 
 def check_centers(notes, shape, radius, depth, left_center, unit_name):
-    near(length_in(notes, "^Radius: {} inner", unit_name), radius, "the inner radius", ROUNDED)
-    near(length_in(notes, "^Radius: .*, {} outer$", unit_name), radius + depth, "the outer radius", ROUNDED)
+    near(length_in(notes, "^Radius: {} inner", unit_name), radius, "the inner radius", rounding(unit_name))
+    near(length_in(notes, "^Radius: .*, {} outer$", unit_name), radius + depth, "the outer radius", rounding(unit_name))
     if shape == "pointed":
         stated = length_in(notes, "^Centers: on the springing line, each {} past the middle of the span$", unit_name)
     elif shape == "segmental":
@@ -244,7 +256,7 @@ def check_centers(notes, shape, radius, depth, left_center, unit_name):
     else:
         assert "\nCenter: the middle of the span, on the springing line\n" in notes
         stated = 0
-    near(stated, left_center, "the center", ROUNDED)
+    near(stated, left_center, "the center", rounding(unit_name))
 
 
 def read_set_back(notes, outward, unit_name):
@@ -298,32 +310,34 @@ def check_keystone(notes, laid, rise, key_width, key_depth, unit_name):
     left, right = laid["left joint"][-1], laid["right joint"][0]
     near(left, -right.conjugate(), "the keystone's left corner")
     if key_width:
-        near(right - left, key_width * size, "the keystone's width")
+        near(right - left, value_of(key_width) * size, "the keystone's width")
     assert ("top" in laid) == bool(key_depth)
     if key_depth:
         start, end = laid["top"]
-        near(start.imag, rise + key_depth * size, "the keystone's top")
+        near(start.imag, rise + value_of(key_depth) * size, "the keystone's top")
         near(end.imag, start.imag, "the other end of the keystone's top")
 
     points = [point for edge in laid.values() for point in edge]
     across, up = [point.real for point in points], [point.imag for point in points]
     line = re.search(r"^Supports: .*\n(Keystone: .*)", notes, re.M)[1]
-    near(length_in(line, "^Keystone: {} wide at the opening, ", unit_name), abs(right - left), "its width", ROUNDED)
-    near(length_in(line, ", from a block {} wide ", unit_name), max(across) - min(across), "its block's width", ROUNDED)
-    near(length_in(line, " wide and {} high$", unit_name), max(up) - min(up), "its block's height", ROUNDED)
+    slack = rounding(unit_name)
+    near(length_in(line, "^Keystone: {} wide at the opening, ", unit_name), abs(right - left), "its width", slack)
+    near(length_in(line, ", from a block {} wide ", unit_name), max(across) - min(across), "its block's width", slack)
+    near(length_in(line, " wide and {} high$", unit_name), max(up) - min(up), "its block's height", slack)
 
 
 def check(shape, span, rise, depth, count, mortar, unit_name="mm", paper="a4", key_width=None, key_depth=None):
     options = f"--span {span} --rise {rise} --depth {depth} --stones {count} --mortar {mortar}"
     options += f" --key-width {key_width}" if key_width else ""
     options += f" --key-depth {key_depth}" if key_depth else ""
-    command = f"{shape} {options} --unit {unit_name} --paper {paper}"
+    options += " --unit inch --fractions" if unit_name == "fractions" else f" --unit {unit_name}"
+    command = f"{shape} {options} --paper {paper}"
     print(command)
     printed = subprocess.check_output([os.environ["PROGRAM"], *command.split()], text=True)
     symbol, size = UNITS[unit_name]
     arch_name = f"{shape} arch, span {span} {symbol}, rise {rise} {symbol}"
     ring_name = f"{count} stone{'s' * (count > 1)}, depth {depth} {symbol}, mortar {mortar} {symbol}"
-    span, rise, depth, mortar = (length * size for length in (span, rise, depth, mortar))
+    span, rise, depth, mortar = (value_of(length) * size for length in (span, rise, depth, mortar))
     pages = list(read_pages("arch.pdf"))
     for page in pages:
         check_paper(page, paper)
@@ -411,3 +425,9 @@ check("segmental", 72, 12, 10, 13, 0.375, "inch", "letter", key_width=8, key_dep
 # A keystone that's far taller than the arch, and one that's far wider.
 check("segmental", 1200, 200, 250, 5, 10, paper="a1", key_width=260, key_depth=2500)
 check("semicircular", 1200, 600, 250, 3, 0, paper="a1", key_width=1150, key_depth=100)
+
+# The labels are coarser in fractions, but the stones have to fit just as closely.
+check("semicircular", "36-1/32", "18-1/64", "8-1/32", 7, "3/8", "fractions", "letter")
+check("segmental", "72-1/2", 12, "9-3/4", 13, "1/32", "fractions", "letter", key_width="8-1/32")
+check("pointed", "36-1/2", "30-1/4", 8, 9, "3/16", "fractions", "tabloid", key_width="6-1/2", key_depth="10-3/4")
+check("pointed", 24, "47-63/64", "7-15/16", 12, "1-1/2", "fractions")

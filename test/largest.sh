@@ -43,3 +43,12 @@ refuses 'at least .* deep' $many --key-width 200 --key-depth 0.000001
 # The tallest keystone, and the widest flat top.
 draws segmental --span 1000000 --rise 0.000001 --depth 100 --stones 9999 --mortar 1 --key-depth 1000000
 refuses sheets pointed --span 0.000002 --rise 1000000 --depth 1 --stones 9999 --mortar 0 --key-width 0.000001 --key-depth 1000000 --unit inch
+
+# The same ends in fractions: the most stones, the largest radius and the longest searches.
+fractions="--unit inch --fractions --paper a0"
+draws segmental --span 1000000 --rise 0.000001 --depth 1/64 --stones 10000 --mortar 1/64 $fractions
+many="pointed --span 99999-63/64 --rise 99999-63/64 --depth 11-13/16 --stones 9999 --mortar 3/8 $fractions"
+draws $many --key-width 80-1/2 --key-depth 80-1/2
+refuses 'at most [0-9/-]* in wide' $many --key-width 999999-63/64
+refuses 'at least [0-9/-]* in deep' $many --key-width 8 --key-depth 1/64
+refuses 'at most [0-9/-]* in$' $many --mortar 999999-63/64
