@@ -31,6 +31,13 @@ fn read_fraction(text: Str) -> Exact? {
 
 // Returns none for a fraction that isn't allowed, or a whole number that's too large to hold.
 fn mixed_number(whole: Int, top: Int, bottom: Int) -> Exact? {
+  // Rule 9: it's exactly the number that was typed.
+  claim if result is some(value) { value.units * bottom == (whole * bottom + top) * 1_000_000 }
+
+  claim if 0 <= whole <= 1_000_000 {
+    (result is not none) == ([2, 4, 8, 16, 32, 64].has(bottom) and top >= 1 and top < bottom)
+  }
+
   if bottom is not 2 | 4 | 8 | 16 | 32 | 64 or not (1 <= top < bottom) { return none }
 
   // A sixty-fourth has six decimal places, so nothing is rounded.
