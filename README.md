@@ -51,13 +51,17 @@ the list says that stones are all alike, one template will do for them all.
 These hold for every run that doesn't crash. That no run crashes is only tested, by generated arches
 and by test/largest.sh at the ends of the limits.
 
+- A fraction is allowed exactly when its bottom is 2, 4, 8, 16, 32 or 64 and its top is from 1 to one less
+  than that, for any whole number up to 1,000,000. Its value is exact. Picking those three numbers out of
+  what you typed is only tested, and so are the limits on lengths.
 - A span and rise pass the shape check exactly when the table above allows them. The opening then has
   that shape, span and rise, correctly converted to millimeters.
 - The circle of the opening's right half runs through the end of the span and the crown, to within a
   trillionth of its radius. Its center is on the springing line for a pointed arch, and on the center
   line for the others. The proof stops at the circle: placing stones on it is checked, as below.
-- What's saved is the PDF made for the shape, lengths, stone count, keystone, unit and paper on the
-  command line, from one template for each stone that you asked for. What its pages show is only tested.
+- What's saved is the PDF made for the shape, lengths, stone count, keystone, unit, paper and choice of
+  `--fractions` on the command line, from one template for each stone that you asked for. What its pages
+  show is only tested.
 - A grid of sheets is at least as large as the size that it's given. Each sheet's part of it is just
   the size of the paper's drawing area, and every point is on some sheet. A row or column has no spare
   sheet for the whole number of millimeters that it's given. Measuring a stone, placing it in that grid
@@ -68,8 +72,8 @@ and by test/largest.sh at the ends of the limits.
 - A keystone is only refused if you gave it a width or a depth. It's refused for the count exactly when
   that's even or 1, and none is cut that's as wide as the span.
 - The depth that's worked out for a refusal isn't refused as too shallow, and the width, unless it's 0,
-  isn't refused as too wide. That the message shows that length, and that it's the least or the widest
-  that works, is only tested.
+  isn't refused as too wide, with or without `--fractions`. That the message shows that length, and that
+  it's the least or the widest that works, is only tested.
 - A refused arch writes no file and exits with 1. Exit code 0 for an arch means that a file was saved.
   That it has the name you gave is only tested.
 - The cutting list only goes to standard output if the system says that the PDF goes somewhere else.
@@ -93,10 +97,15 @@ It's also checked that no stone has an edge under 0.1 mm.
 - That the joints are evenly spaced, and when the mortar swallows a stone. Generated arches are measured
   against a separate model, to 0.00001 mm.
 - That the keystone just fits the block in the cutting list, give or take the rounding.
-- The wording and order of refusals, and that the mortar they suggest is the thickest that works, in each unit.
+- The wording and order of refusals, and that the mortar they suggest is the thickest that works, in each
+  unit and in sixteenths.
+- That typing a fraction gives the same listing and PDF as typing its decimal.
+- How `--fractions` rounds and writes a length, at every sixty-fourth of an inch and a millionth to each side.
+- That `--fractions` changes nothing but text. Generated arches are refused alike, or get the same pages
+  with the same lines on them.
 - That a template's lengths read just as they do in the cutting list.
-- Everything on the pages. test/assemble.py reads back the PDFs of 36 arches, which include every shape,
-  unit and paper, and 13 custom keystones. It checks the pages' sizes, the rulers, the labels inside and
-  outside each outline, and page 1. Then it trims and tapes the sheets, sets the supports back as page 1
-  says, lays the stones joint by joint and measures the result, to 0.02 mm. It uses its own PDF reader,
-  and no test prints a page.
+- Everything on the pages. test/assemble.py reads back the PDFs of 40 arches, which include every shape,
+  unit and paper, 15 custom keystones and 4 arches in fractions. It checks the pages' sizes, the rulers, the
+  labels inside and outside each outline, and page 1. Then it trims and tapes the sheets, sets the supports
+  back as page 1 says, lays the stones joint by joint and measures the result, to 0.02 mm. It uses its own
+  PDF reader, and no test prints a page.
