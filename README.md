@@ -48,35 +48,36 @@ the list says that stones are all alike, one template will do for them all.
 
 ## What's proved, and what's tested
 ### Proved
-These hold for every run that doesn't crash. That no run crashes is only tested, by generated arches
+These hold for every run that doesn't crash. They start from the options once they've been read, and
+stop short of the pages. So reading the command line, the limits on lengths, the words and numbers in
+messages, and everything on the pages are only tested. So is that no run crashes, by generated arches
 and by test/largest.sh at the ends of the limits.
 
-- A fraction is allowed exactly when its bottom is 2, 4, 8, 16, 32 or 64 and its top is from 1 to one less
-  than that, for any whole number up to 1,000,000. Its value is exact. Picking those three numbers out of
-  what you typed is only tested, and so are the limits on lengths.
-- A span and rise pass the shape check exactly when the table above allows them. The opening then has
-  that shape, span and rise, correctly converted to millimeters.
-- The circle of the opening's right half runs through the end of the span and the crown, to within a
-  trillionth of its radius. Its center is on the springing line for a pointed arch, and on the center
-  line for the others. The proof stops at the circle: placing stones on it is checked, as below.
-- What's saved is the PDF made for the shape, lengths, stone count, keystone, unit, paper and choice of
-  `--fractions` on the command line, from one template for each stone that you asked for. What its pages
-  show is only tested.
-- A grid of sheets is at least as large as the size that it's given. Each sheet's part of it is just
-  the size of the paper's drawing area, and every point is on some sheet. A row or column has no spare
-  sheet for the whole number of millimeters that it's given. Measuring a stone, placing it in that grid
-  and drawing the sheets are only tested.
-- An arch is only refused for its shape, for its keystone, for a lost stone, or for needing over 50,000
-  sheets, which is taken for granted if an edge is over 100,000,000 km long. Whether a stone is rightly
-  called lost, or a keystone too wide, narrow or shallow, is only tested.
-- A keystone is only refused if you gave it a width or a depth. It's refused for the count exactly when
-  that's even or 1, and none is cut that's as wide as the span.
-- The depth that's worked out for a refusal isn't refused as too shallow, and the width, unless it's 0,
-  isn't refused as too wide, with or without `--fractions`. That the message shows that length, and that
-  it's the least or the widest that works, is only tested.
-- A refused arch writes no file and exits with 1. Exit code 0 for an arch means that a file was saved.
-  That it has the name you gave is only tested.
-- The cutting list only goes to standard output if the system says that the PDF goes somewhere else.
+- **Fractions.** The fraction in a length is allowed exactly when its bottom is 2, 4, 8, 16, 32 or 64, and
+  its top is at least 1 and less than the bottom. Nothing is rounded in working out the length.
+- **The shape.** A span and rise are accepted for a shape exactly when the table above allows them, and
+  are correctly converted to millimeters.
+- **The curve.** The circle of the opening's right half runs through the end of the span and the crown,
+  to within a trillionth of its radius. Its center is on the springing line for a pointed arch, and
+  straight below the crown for the others. Placing stones on it isn't proved, but is checked, as below.
+- **Your arch.** The PDF that's saved is made from the shape, lengths, stone count, keystone, unit, paper
+  and choice of `--fractions` that you gave. A template is laid out for each stone.
+- **Sheets.** Given a template's width and height, the sheets cover that area at full size, with no gap
+  between them. Measuring the template and placing it on those sheets are only tested.
+- **Reasons for refusing.** An arch is only refused for its shape, for the keystone that you asked for,
+  for a stone that's swallowed or too small, or for needing over 50,000 sheets. An edge over
+  100,000,000 km long counts as too many sheets. Whether a stone really is swallowed or too small, a
+  keystone too wide, narrow or shallow, or the sheets rightly counted, is only tested.
+- **The keystone.** With `--key-width` or `--key-depth`, the stone count is refused exactly when it's
+  even or 1. A `--key-width` of the whole span or more is never accepted. A keystone's top may still be
+  wider than the span.
+- **Suggestions.** The depth that's worked out for a refusal isn't then refused as too shallow, and the
+  width, unless it's 0, isn't refused as too wide. The arch may still be refused for another reason.
+  That they're the least depth and the greatest width that work is only tested.
+- **Exit codes.** A refused arch writes no file and exits with 1. Exit code 0 for an arch means that a
+  file was saved. That it has the name you gave is only tested.
+- **Piping.** The cutting list only goes to standard output if the system says that the PDF goes
+  somewhere else. Otherwise it goes to standard error, so don't add `2>&1` when you pipe the PDF.
 
 ### Checked on every run
 The stones are cut by trigonometry, which isn't proved. So src/survey.stet measures them to 0.001 mm,
