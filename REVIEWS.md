@@ -52,3 +52,54 @@ None of these breaks a rule as it's written, but each could cost a mason somethi
   earlier PDF survived the failed write. `-o /dev/stdout 2>&1` puts the listing after the PDF, as asked.
 - The largest arches: 49,052 pages take 2 seconds and 1 GB of memory.
 - **Not tried:** opening the PDF in a real reader, or printing it. There's no reader on this machine.
+
+## 2027-01-06, a second review, at be34a43
+Two small bugs, neither of which affects a stone. I found no crash and no lost file. The code hasn't
+changed since the review above, so I looked elsewhere, and didn't compare it with a model again.
+
+### Bug: a piped run exits with 0 when its cutting list is lost
+    archstone semicircular --span 1200 --depth 250 --stones 9 --mortar 10 -o /dev/stdout > x.pdf 2> /dev/full
+
+- **Right answer:** exit code 101. README.md says that the list goes to standard error here, and that "if
+  the PDF is saved but the cutting list can't be printed, it exits with 101". It does so for the same arch
+  with no `-o` and `> /dev/full`, which stands for a full disk.
+- **What it did:** it exited with 0, as it also does with `2>&-`. The PDF is whole, and page 1 has the list.
+
+### Bug: page 1 can leave the largest stone without its number
+    archstone pointed --span 1800 --rise 1800 --depth 215 --stones 9 --mortar 10 --key-width 800 --key-depth 40
+
+- **Right answer:** all nine stones are numbered. NOTES.md only excuses "a stone that's drawn too small for
+  its number". This keystone is drawn 132 by 30 mm, and each half is larger than any of the other stones.
+- **What it did:** page 1 has 1 to 4 and 6 to 9, and no 5. The 5 is there on A3, or with a `--key-depth`
+  of 45. The keystone's own template has all its labels.
+- About 120 of 10,800 random arches, many of odd proportions, lacked a number on a large stone. Those that
+  I looked at were all wide, pointed keystones with flat tops, from 5 to 105 mm deep.
+
+### For the owner to decide
+1. **Should a sheet's heading give the keystone's width?** It has the arch's other dimensions, but not
+   this one, which changes every stone. Run `segmental --span 72 --rise 12 --depth 10 --stones 13
+   --mortar 3/8 --unit inch --fractions --paper letter` with a `--key-width` of 7-3/4, and then of 8-1/8.
+   Stone 1's sheet reads the same in both, word for word. Cutting the 12 side stones from the wrong
+   printout puts the ring out by 3/8 in, which is a whole joint.
+2. **Should `--fractions` say to cut by the outline, and not by the lengths?** Stones that are alike all
+   round the same way. `segmental --span 72-1/2 --rise 12 --depth 9-3/4 --stones 13 --mortar 3/8
+   --unit inch --fractions` lists an inner arc of 5.601 in as 5-5/8 in, as the ticket asks. Thirteen stones
+   that are cut to that length make the ring 5/16 in too long.
+
+### What I tried
+- The labels of about 10,800 PDFs, including small arches and stones as thin as bricks or tiles. No label
+  overlapped another or was upside down, and none crossed the outline of a springer or a top stone. A
+  template only lacked its position where an edge was under 4.3 mm.
+- About 4,600 points at which the answer changes, from a drawing to a refusal or from one refusal to
+  another, each found to a millionth by varying one length. None of those 123,000 runs crashed, took over
+  10 seconds, or printed a negative length or NaN.
+- The limit on sheets: exactly 50,000 are drawn, and 50,001 are refused.
+- Eleven pages, turned into pictures by a script of my own and looked at. All could be read, though in
+  README.md's first example two of the diamonds run into the stone's title.
+- Some 60 odd command lines, such as odd counts, missing values and file names that aren't UTF-8. If an
+  option is given twice, the last one counts.
+- Sending the PDF to a socket, to a pipe that stalls for a minute, to one that doesn't block, and to the end
+  of a file. It arrived whole each time. `-o >(cat > x.pdf)` is refused, with exit code 3.
+- Four signals, including Ctrl-C and a kill, during a large save. The earlier PDF survived. Each left a
+  hidden partial file beside it, which the next run removed.
+- **Still not tried:** a real PDF reader, or a printer.
