@@ -584,3 +584,39 @@ test "a refusal suggests a sixteenth that works" with scenarios {
     expect run_command("{arch} {option} {right}").exit_code == 0
   })
 }
+
+test "a block is rounded up to a sixteenth, though the chord across it isn't" with scenarios {
+  with_tool(() => {
+    listing = """
+      A semicircular arch, span 36 in, rise 18 in
+      9 stones, depth 8 in, mortar 3/8 in
+      Radius: 18 in inner, 26 in outer
+      Center: the middle of the span, on the springing line
+      Supports: level, 3/16 in below the springing line
+      Keystone: 7 in wide at the opening, from a block 10-5/16 in wide and 8-3/8 in high
+
+      Stones 1 to 4, all alike (pages 2 to 5)
+        inner arc 5-3/4 in, chord 5-3/4 in
+        outer arc 8-1/2 in, chord 8-7/16 in
+        left joint 8 in
+        right joint 8 in
+
+      Stone 5 (page 6)
+        inner arc 7-1/16 in, chord 7 in
+        outer arc 10-5/16 in, chord 10-1/4 in
+        left joint 8 in
+        right joint 8 in
+
+      Stones 6 to 9, all alike (pages 7 to 10)
+        inner arc 5-3/4 in, chord 5-3/4 in
+        outer arc 8-1/2 in, chord 8-7/16 in
+        left joint 8 in
+        right joint 8 in
+
+      Wrote 10 pages to arch.pdf. Print on a0 paper at 100%.
+
+      """
+    arguments = "semicircular --span 36 --depth 8 --stones 9 --mortar 3/8 --key-width 7 --unit inch --fractions --paper a0"
+    expect run_command(arguments) == CommandResult { stdout: listing }
+  })
+}
