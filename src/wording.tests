@@ -1,6 +1,8 @@
+import ./design { Opening }
 import ./ring
 import ./samples { KeyedSample, Sample, arch }
 import ./typed { Number }
+import ./units { Exact }
 
 test "the runs list each stone once, and their stones are alike" (sample: Sample) {
   expect_true_runs(sample.design())
@@ -55,21 +57,52 @@ test "the setting-out notes of arches with 3-4-5 triangles in them" {
   ]
 }
 
+// The width at the opening, and the block's width and height, as the mason reads them.
+fn ordered_lengths(keystone: Stone, notation: Notation) -> List<Exact> {
+  keystone_order(keystone, notation).words().filter_map(word => Number.read(word)?.value)
+}
+
 test "the keystone fits its block, and no smaller one" (sample: KeyedSample, notation: Notation) {
   design = sample.design()
   stones = ring.cut_stones(design) catch _ { return }
   keystone = stones[stones.size / 2]
-  numbers = keystone_order(keystone, notation).words().filter_map(word => Number.read(word))
-  [width, block_width, block_height] = numbers.map(
-    number => notation.unit.to_millimeters(number.value)
-  ) else panic("it gives three lengths")
+  [width, block_width, block_height] = ordered_lengths(keystone, notation)
+      .map(length => notation.unit.to_millimeters(length))
+    else panic("it gives three lengths")
+
+  last_place = notation.unit.to_millimeters(notation.last_place())
+  expect width.is_near(design.key_width else keystone.base().x, last_place / 2.0 + 1e-5)
 
   places = keystone.outline()
     .flat_map(curve => List.filled_by(21, step => curve.point_at(F64(step) / 20.0)))
-  rounding = notation.unit.to_millimeters(notation.last_place()) / 2.0 + 1e-5
-  expect width.is_near(design.key_width else keystone.base().x, rounding)
-  expect block_width.is_near(spread(places.map(place => place.x)), rounding)
-  expect block_height.is_near(spread(places.map(place => place.y)), rounding)
+  float_error = 1e-7 * notation.unit.size
+  stone_width = spread(places.map(place => place.x)) - float_error
+  stone_height = spread(places.map(place => place.y)) - float_error
+  expect block_width - last_place < stone_width <= block_width
+  expect block_height - last_place < stone_height <= block_height
+}
+
+// These joints rise 4 in 5, so the block is exactly 12 by 4, times the scale.
+test "a block that's exactly on a mark stays there, and a millionth more goes up" {
+  notation = each(Notation.all)
+  unit = notation.unit
+  for times in [1, 2, 3, 7, 50, 127, 999, 100_000] {
+    scale = Exact(times)
+    for (deeper, larger) in [(Exact(0), Exact(0)), (Exact.units(1), notation.last_place())] {
+      stones = ring.cut_stones(Design {
+        opening: Opening.of(:semicircular, scale * 10, none, unit),
+        depth: unit.to_millimeters(scale * 2),
+        stone_count: 5,
+        mortar: 0.0,
+        notation,
+        key_width: unit.to_millimeters(scale * 6),
+        key_depth: unit.to_millimeters(scale * 3 + deeper),
+      })
+
+      expect ordered_lengths(stones[2], notation)
+        == [scale * 6, scale * 12 + larger, scale * 4 + larger]
+    }
+  }
 }
 
 fn spread(numbers: [F64]) -> F64 {

@@ -18,6 +18,7 @@ TOLERANCE = 0.02
 
 # "fractions" stands for inches with --fractions.
 UNITS = {"mm": ("mm", 1), "cm": ("cm", 10), "inch": ("in", 25.4), "fractions": ("in", 25.4)}
+LAST_PLACES = {"mm": 0.1, "cm": 0.1, "inch": 0.0254, "fractions": 25.4 / 16}
 
 # The standard sizes, upright. ISO 216 gives them in millimeters, and ANSI in inches.
 PAPERS = {
@@ -322,8 +323,9 @@ def check_keystone(notes, laid, rise, key_width, key_depth, unit_name):
     line = re.search(r"^Supports: .*\n(Keystone: .*)", notes, re.M)[1]
     slack = rounding(unit_name)
     near(length_in(line, "^Keystone: {} wide at the opening, ", unit_name), abs(right - left), "its width", slack)
-    near(length_in(line, ", from a block {} wide ", unit_name), max(across) - min(across), "its block's width", slack)
-    near(length_in(line, " wide and {} high$", unit_name), max(up) - min(up), "its block's height", slack)
+    for pattern, places in ((", from a block {} wide ", across), (" wide and {} high$", up)):
+        spare = length_in(line, pattern, unit_name) - (max(places) - min(places))
+        assert -TOLERANCE < spare < LAST_PLACES[unit_name] + TOLERANCE, f"{line!r} has {spare} mm to spare"
 
 
 def check(shape, span, rise, depth, count, mortar, unit_name="mm", paper="a4", key_width=None, key_depth=None):
