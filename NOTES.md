@@ -14,7 +14,7 @@ None.
 5. Every stone's template prints at full size, and no part of it is lost between sheets.
 6. A template's labels give that stone's position, and the lengths of the edges that are drawn.
 7. The keystone, as cut, has exactly the width and depth that I asked for, and fits the block that I'm
-   told, give or take the rounding.
+   told. It wouldn't fit one that's a last place narrower or lower.
 8. If I type in the width or depth that a refusal suggests, I don't get that refusal again.
 9. Typing a fraction gives exactly the same answer as typing its decimal.
 10. `--fractions` never changes a stone's outline, the number of pages, or whether an arch is drawn.
@@ -59,8 +59,11 @@ None.
 - A flat top over almost level joints can be too wide for its sheets to be counted. The refusal then
   says "billions of sheets".
 - Labels are rounded to 0.1 mm, 0.01 cm or 0.001 in, with halves going up. The outlines aren't.
+- The block's width and height are rounded up to a label's last place, in every unit and in fractions, so
+  the block can read wider than the flat `top`. A size that's on a mark stays there. So does one that's
+  over by less than a ten-millionth of the unit, which allows for error in the arithmetic.
 - With `--fractions`, a label's last place is 1/16 in, and fractions are in lowest terms, as in `5-3/8 in`,
-  `3/16 in` and `60 in`. A measurement of the arch, a stone or the block goes to the nearest sixteenth,
+  `3/16 in` and `60 in`. A measurement of the arch or a stone goes to the nearest sixteenth,
   with halves going up, even if that's `0 in`. A refusal's suggestion isn't a measurement, and goes to the
   sixteenth on the side that works: down for the mortar and the width, and up for the depth.
 - The lengths that I gave, half the span and the supports' setback are shown in full. With `--fractions`,

@@ -20,7 +20,7 @@ Build it with `stet release -o out/archstone`, and then:
   other stones share what's left of each side equally.
 - `--key-depth` gives the keystone a flat, level top, this far above the crown of the opening. Its joints
   can't be shorter than its neighbors'. Either option may be given alone, and needs an odd number of
-  stones, 3 or more. The cutting list then says what block to order for the keystone.
+  stones, 3 or more. The cutting list then says what block to order for the keystone, rounded up.
 - `--unit` is `mm` (the default), `cm` or `inch`, for every length. A length is a decimal, or a fraction
   such as `3/8` or `72-1/2` whose bottom is 2, 4, 8, 16, 32 or 64.
 - `--fractions` shows lengths as a tape does, in sixteenths of an inch, and needs `--unit inch`. Only the
@@ -97,7 +97,8 @@ It's also checked that no stone has an edge under 0.1 mm.
 ### Only tested
 - That the joints are evenly spaced, and when the mortar swallows a stone. Generated arches are measured
   against a separate model, to 0.00001 mm.
-- That the keystone just fits the block in the cutting list, give or take the rounding.
+- That the keystone fits the block in the cutting list, and wouldn't fit one that's a last place narrower
+  or lower.
 - The wording and order of refusals, and that the mortar they suggest is the thickest that works, in each
   unit and in sixteenths.
 - That typing a fraction gives the same listing and PDF as typing its decimal.

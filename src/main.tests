@@ -225,7 +225,7 @@ test "a keystone with a width of its own is listed with its block" with scenario
       Radius: 60.000 in inner, 70.000 in outer
       Center: 48.000 in below the middle of the span
       Supports: 53.13 degrees from level, 0.1875 in back from the radius through the span's end
-      Keystone: 8.000 in wide at the opening, from a block 9.396 in wide and 10.133 in high
+      Keystone: 8.000 in wide at the opening, from a block 9.396 in wide and 10.134 in high
 
       Stones 1 to 6, all alike (pages 2 to 7)
         inner arc 5.362 in, chord 5.360 in
@@ -297,7 +297,7 @@ test "a pointed keystone with a flat top, which is shallower than the ring" with
       Radius: 1133.3 mm inner, 1383.3 mm outer
       Centers: on the springing line, each 533.3 mm past the middle of the span
       Supports: level, 5 mm below the springing line
-      Keystone: 223.7 mm wide at the opening, from a block 598.7 mm wide and 268.2 mm high
+      Keystone: 223.7 mm wide at the opening, from a block 598.8 mm wide and 268.3 mm high
 
       Stones 1 to 4, all alike (pages 2 to 5)
         inner arc 262.2 mm, chord 261.6 mm
@@ -450,7 +450,7 @@ test "--fractions shows a segmental arch and its keystone in sixteenths" with sc
       Radius: 60 in inner, 70 in outer
       Center: 48 in below the middle of the span
       Supports: 53.13 degrees from level, 3/16 in back from the radius through the span's end
-      Keystone: 8 in wide at the opening, from a block 10 in wide and 14-1/8 in high
+      Keystone: 8 in wide at the opening, from a block 10 in wide and 14-3/16 in high
 
       Stones 1 to 6, all alike (pages 2 to 7)
         inner arc 5-3/8 in, chord 5-3/8 in
@@ -486,7 +486,7 @@ test "--fractions shows a pointed arch's setback in thirty-seconds" with scenari
       Radius: 34-3/16 in inner, 42-3/16 in outer
       Centers: on the springing line, each 15-15/16 in past the middle of the span
       Supports: level, 3/32 in below the springing line
-      Keystone: 6-1/2 in wide at the opening, from a block 23-13/16 in wide and 12-11/16 in high
+      Keystone: 6-1/2 in wide at the opening, from a block 23-7/8 in wide and 12-3/4 in high
 
       Stones 1 to 4, all alike (pages 2 to 5)
         inner arc 8-1/8 in, chord 8-1/8 in
@@ -618,5 +618,47 @@ test "a block is rounded up to a sixteenth, though the chord across it isn't" wi
       """
     arguments = "semicircular --span 36 --depth 8 --stones 9 --mortar 3/8 --key-width 7 --unit inch --fractions --paper a0"
     expect run_command(arguments) == CommandResult { stdout: listing }
+  })
+}
+
+test "a block is rounded up in every unit, unless it's on a mark, and the top edge isn't"
+    with scenarios {
+  (arguments, block, top) = each(
+    (
+      "semicircular --span 36 --depth 8 --stones 9 --mortar 3/8 --key-width 7 --unit inch",
+      "10.275 in wide and 8.344 in high",
+      "outer arc 10.343 in, chord 10.275 in",
+    ),
+    (
+      "semicircular --span 50 --depth 12-1/2 --stones 7 --mortar 0 --key-width 14 --unit inch --fractions",
+      "21 in wide and 13-1/2 in high",
+      "outer arc 21-5/16 in, chord 21 in",
+    ),
+    (
+      "semicircular --span 500 --depth 100 --stones 5 --mortar 0 --key-width 300 --key-depth 150",
+      "600.0 mm wide and 200.0 mm high",
+      "top 600.0 mm",
+    ),
+    (
+      "pointed --span 90 --rise 80 --depth 20 --stones 7 --mortar 0.8 --key-depth 24 --unit cm",
+      "74.26 cm wide and 31.70 cm high",
+      "top 74.25 cm",
+    ),
+    (
+      "semicircular --span 480 --depth 80 --stones 5 --mortar 8 --key-width 360 --key-depth 28",
+      "616.3 mm wide and 109.3 mm high",
+      "top 616.3 mm",
+    ),
+    (
+      "segmental --span 72 --rise 12 --depth 10 --stones 13 --mortar 3/8 --key-width 7-3/4 --unit inch --fractions",
+      "9-1/8 in wide and 10-3/16 in high",
+      "outer arc 9-1/8 in, chord 9-1/8 in",
+    ),
+  )
+  with_tool(() => {
+    outcome = run_command("{arguments} --paper a0")
+    expect outcome.exit_code == 0
+    expect outcome.stdout.contains(", from a block {block}\n")
+    expect outcome.stdout.contains("\n  {top}\n")
   })
 }

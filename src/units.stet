@@ -76,6 +76,12 @@ pub fn Notation.rounded(self, millimeters: F64) -> Text {
   "{number} {@unit.symbol}"
 }
 
+// Shows a length that something has to fit in. One that's on a mark stays there, even if it came
+// out a hair long.
+pub fn Notation.rounded_up(self, millimeters: F64) -> Text {
+  @rounded(@unit.to_millimeters(@round_up(millimeters - hair * @unit.size)))
+}
+
 // Shows a length that the mason gave, or half of one, with nothing rounded away.
 pub fn Notation.in_full(self, millimeters: F64) -> Text {
   length = millimeters / @unit.size

@@ -94,6 +94,6 @@ pub fn setting_out(design: Design) -> List<Text> {
 // What to order for a keystone, which is measured as it stands in the arch.
 pub fn keystone_order(keystone: Stone, notation: Notation) -> Text {
   size = Rectangle.around(keystone.outline()).size()
-  block = "a block {notation.rounded(size.x)} wide and {notation.rounded(size.y)} high"
+  block = "a block {notation.rounded_up(size.x)} wide and {notation.rounded_up(size.y)} high"
   "Keystone: {notation.rounded(keystone.base().length())} wide at the opening, from {block}"
 }
