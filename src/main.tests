@@ -662,3 +662,13 @@ test "a block is rounded up in every unit, unless it's on a mark, and the top ed
     expect outcome.stdout.contains("\n  {top}\n")
   })
 }
+
+test "side stones that read alike have the keystone's width in their heading" with scenarios {
+  width = each("7-3/4", "8-1/8")
+  with_tool(() => {
+    arch = "segmental --span 72 --rise 12 --depth 10 --stones 13 --mortar 3/8 {in_fractions}"
+    expect run_command("{arch} --key-width {width}").exit_code == 0
+    file = read_file("arch.pdf") else panic("it was written")
+    expect file.count(", mortar 3/8 in, key width {width} in)") == 13
+  })
+}
