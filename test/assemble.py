@@ -84,6 +84,14 @@ def check_legible(page):
         assert any(gap.real >= 0 or gap.imag >= 0 for gap in gaps), f"{one!r} runs into {other!r}"
 
 
+def check_within_frame(sheet):
+    """However long a sheet's notes are, they're no wider than its frame."""
+    low, high = sheet.window
+    for text in sheet.texts:
+        is_within = all(low.real - 0.001 < corner.real < high.real + 0.001 for corner in text.points())
+        assert text.is_clipped or is_within, f"{text.words!r} is wider than the frame"
+
+
 def outline_on(sheet):
     [cutting_line] = [stroke for stroke in sheet.strokes if stroke.is_heavy]
     assert cutting_line.is_closed and cutting_line.is_clipped
@@ -339,6 +347,9 @@ def check(shape, span, rise, depth, count, mortar, unit_name="mm", paper="a4", k
     symbol, size = UNITS[unit_name]
     arch_name = f"{shape} arch, span {span} {symbol}, rise {rise} {symbol}"
     ring_name = f"{count} stone{'s' * (count > 1)}, depth {depth} {symbol}, mortar {mortar} {symbol}"
+    heading = f"{arch_name}, {ring_name}"
+    heading += f", key width {key_width} {symbol}" if key_width else ""
+    heading += f", key depth {key_depth} {symbol}" if key_depth else ""
     span, rise, depth, mortar = (value_of(length) * size for length in (span, rise, depth, mortar))
     pages = list(read_pages("arch.pdf"))
     for page in pages:
@@ -373,7 +384,8 @@ def check(shape, span, rise, depth, count, mortar, unit_name="mm", paper="a4", k
         title = title_of(position, count)
         check_cut_out(sheets, edges, title, unit_name)
         for sheet in sheets:
-            assert sheet.notes().startswith(f"{': '.join(title)}\n{arch_name}, {ring_name}\n")
+            assert sheet.notes().startswith(f"{': '.join(title)}\n{heading}\n")
+            check_within_frame(sheet)
             check_lengths(sheet.notes(), edges, unit_name)
             check_rulers(sheet, unit_name)
 
@@ -433,3 +445,6 @@ check("semicircular", "36-1/32", "18-1/64", "8-1/32", 7, "3/8", "fractions", "le
 check("segmental", "72-1/2", 12, "9-3/4", 13, "1/32", "fractions", "letter", key_width="8-1/32")
 check("pointed", "36-1/2", "30-1/4", 8, 9, "3/16", "fractions", "tabloid", key_width="6-1/2", key_depth="10-3/4")
 check("pointed", 24, "47-63/64", "7-15/16", 12, "1-1/2", "fractions")
+
+# A heading that's far too long for the frame at its usual size.
+check("pointed", 900.123456, 800.123456, 200.123456, 5, 10.123456, key_width=260.123456, key_depth=350.123456)
