@@ -47,6 +47,9 @@ None.
 - With either option, the stones are listed as left side, keystone and right side, even if they're alike.
   The listing and page 1 give the keystone's width at the opening, and its block: the smallest upright
   rectangle around it as it stands in the arch. Page 1 shows all of it, however tall or wide.
+- In a sheet's heading, the line about the arch ends with the keystone options that I gave, width first,
+  as in `mortar 3/8 in, key width 7-3/4 in, key depth 14 in`. Its type shrinks if it would be wider than
+  the frame. The cutting list doesn't repeat them.
 - A flat top is labeled `top`, where the outer arcs would be.
 - Mortar may be 0, and an arch may be a single stone.
 - Lengths have up to six decimal places and are at most 1,000,000 in the chosen unit. An arch has at

@@ -106,8 +106,9 @@ It's also checked that no stone has an edge under 0.1 mm.
 - That `--fractions` changes nothing but text. Generated arches are refused alike, or get the same pages
   with the same lines on them.
 - That a template's lengths read just as they do in the cutting list.
-- Everything on the pages. test/assemble.py reads back the PDFs of 40 arches, which include every shape,
-  unit and paper, 15 custom keystones and 4 arches in fractions. It checks the pages' sizes, the rulers, the
+- That a sheet's heading has every dimension that you gave, so different arches' sheets never read alike.
+- Everything on the pages. test/assemble.py reads back the PDFs of 41 arches, which include every shape,
+  unit and paper, 16 custom keystones and 4 arches in fractions. It checks the pages' sizes, the rulers, the
   labels inside and outside each outline, and page 1. Then it trims and tapes the sheets, sets the supports
   back as page 1 says, lays the stones joint by joint and measures the result, to 0.02 mm. It uses its own
   PDF reader, and no test prints a page.

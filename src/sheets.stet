@@ -47,8 +47,7 @@ fn draw_heading(edit page: Page, design: Design, position: Int, template: Templa
   width = paper.window().size().x
   title = "{wording.stone_name(design, position)}: {wording.place(design, position)}"
   page.text_within(title, heading_at(paper, 4.0), 5.0, width * 0.62)
-  arch = "{wording.arch_name(design)}, {wording.ring_name(design)}"
-  page.text_within(arch, heading_at(paper, 9.0), 3.0, width)
+  page.text_within(wording.full_name(design), heading_at(paper, 9.0), 3.0, width)
 
   for index, line in wording.edge_lines(template.edges, design.notation) {
     indent = point(F64(index % 2) * width / 2.0, 0.0)

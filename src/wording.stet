@@ -15,6 +15,14 @@ pub fn ring_name(design: Design) -> Text {
   "{stones}, depth {design.notation.in_full(design.depth)}, mortar {design.notation.in_full(design.mortar)}"
 }
 
+// Every dimension that the mason gave, so that no two arches' sheets read alike.
+pub fn full_name(design: Design) -> Text {
+  var name = "{arch_name(design)}, {ring_name(design)}"
+  if design.key_width is some(width) { name.add(", key width {design.notation.in_full(width)}") }
+  if design.key_depth is some(depth) { name.add(", key depth {design.notation.in_full(depth)}") }
+  name
+}
+
 pub fn stone_name(design: Design, position: Int) -> Text {
   "Stone {position} of {design.stone_count}"
 }
