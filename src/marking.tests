@@ -1,3 +1,4 @@
+import ./paper { Paper }
 import ./ring
 import ./samples { arch }
 
@@ -38,4 +39,16 @@ test "a small stone has just its number, and a tiny one has nothing" {
   expect marks_on(arch(:semicircular, 60, 30, 10, 9, 1), 4).map(label => label.lines.join(" "))
     == ["4"]
   expect marks_on(arch(:semicircular, 6, 3, 1, 9, 0), 4).is_empty()
+}
+
+test "a shallow keystone has all its lengths on every paper" {
+  design = Design {
+    ..arch(:semicircular, 480, 240, 80, 5, 8),
+    key_width: 360.0,
+    key_depth: each(28.0, 23.0, 29.0),
+  }
+
+  template = Template.of(ring.cut_stones(design)[2], each(Paper.all))
+  expect mark(design, 3, template).map(label => label.lines[0].cut(' ').0).join(" ")
+    == "Stone right top left inner"
 }
