@@ -1,6 +1,7 @@
 import ./paper { Paper }
 import ./ring
-import ./samples { arch }
+import ./samples { KeyedSample, Sample, arch }
+import ./units { Notation }
 
 fn marks_on(design: Design, position: Int) -> List<Label> {
   mark(design, position, Template.of(ring.cut_stones(design)[position - 1], :a4))
@@ -51,4 +52,50 @@ test "a shallow keystone has all its lengths on every paper" {
   template = Template.of(ring.cut_stones(design)[2], each(Paper.all))
   expect mark(design, 3, template).map(label => label.lines[0].cut(' ').0).join(" ")
     == "Stone right top left inner"
+}
+
+// NOTES.md only excuses a stone with an edge under 45 mm, or a flat top under 20 mm deep.
+fn expect_fully_marked(design: Design, position: Int, paper: Paper) {
+  stones = ring.cut_stones(design) catch _ { return }
+  stone = stones[position - 1]
+  if stone.edges.any(edge => edge.curve.length() < 45.0) { return }
+  if position == design.key_position() and design.key_depth is some(depth) and depth < 20.0 {
+    return
+  }
+
+  written = mark(design, position, Template.of(stone, paper)).map(label => label.lines)
+  expect written.any(lines => lines[0] == "Stone {position} of {design.stone_count}")
+  for edge in stone.edges {
+    expect written.has(wording.measurements(edge, design.notation))
+  }
+}
+
+test "only a small stone lacks its position or a length" (
+  plain: Sample,
+  keyed: KeyedSample,
+  notation: Notation,
+  paper: Paper,
+) {
+  for design in [plain.design(), keyed.design()] {
+    for run in wording.runs(design) {
+      expect_fully_marked(Design { ..design, notation }, run.first, paper)
+    }
+  }
+}
+
+// Labels only crowd each other in narrow bands of depth, which a generated depth would miss.
+test "a flat-topped keystone is fully marked at every depth from 20 mm" (
+  sample: KeyedSample,
+  notation: Notation,
+  paper: Paper,
+) {
+  for halves in 40..=100 {
+    design = Design { ..sample.design(), depth: 15.0, key_depth: F64(halves) / 2.0, notation }
+    expect_fully_marked(design, design.key_position(), paper)
+  }
+}
+
+// This stone is about 45.5 mm square, and is "right side, no. 1000 up".
+test "the longest title leaves room for the lengths" {
+  expect_fully_marked(arch(:semicircular, 58_000, 29_000, 46, 2001, 0), 1002, :a4)
 }
