@@ -77,6 +77,7 @@ None.
   form a full rectangle, even where the outline misses some of them.
 - A label that doesn't fit inside the outline is left out there. Each sheet's heading always has it.
   So once it's cut out, a template with an edge under about 45 mm may lack some lengths. So may
-  a flat-topped keystone that's under about 20 mm deep.
+  a flat-topped keystone that's under about 20 mm deep. Any other has them all, on every paper, and its
+  position is turned or made smaller if it would be in their way.
   On page 1, a stone that's drawn too small for its number has none.
 - A refusal leaves an earlier PDF of the same name as it was.

@@ -107,8 +107,10 @@ It's also checked that no stone has an edge under 0.1 mm.
   with the same lines on them.
 - That a template's lengths read just as they do in the cutting list.
 - That a sheet's heading has every dimension that you gave, so different arches' sheets never read alike.
-- Everything on the pages. test/assemble.py reads back the PDFs of 41 arches, which include every shape,
-  unit and paper, 16 custom keystones and 4 arches in fractions. It checks the pages' sizes, the rulers, the
+- That a template has its position and all its lengths inside the outline, on every paper, unless it has
+  an edge under 45 mm or a flat top under 20 mm deep.
+- Everything on the pages. test/assemble.py reads back the PDFs of 42 arches, which include every shape,
+  unit and paper, 17 custom keystones and 4 arches in fractions. It checks the pages' sizes, the rulers, the
   labels inside and outside each outline, and page 1. Then it trims and tapes the sheets, sets the supports
   back as page 1 says, lays the stones joint by joint and measures the result, to 0.02 mm. It uses its own
   PDF reader, and no test prints a page.

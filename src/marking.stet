@@ -1,11 +1,19 @@
 // Chooses what's written inside a template: the stone's position, and each edge's length beside it.
 import ./design { Design }
 import ./labels { Label, Room }
-import ./plane { point }
+import ./plane { Point, point }
 import ./template { Template }
 import ./wording
 
-const font_sizes = [5.0, 4.0, 3.2, 2.5, 2.0]
+const smallest_size = 2.0
+const font_sizes = [5.0, 4.0, 3.2, 2.5, smallest_size]
+
+// The ways that a title can read on the sheet, whichever way up the stone is drawn.
+const level = point(1.0, 0.0)
+const upright = point(0.0, 1.0)
+
+// The title reads in the first of `directions` that fits.
+data TitleStyle { size: F64, directions: List<Point> }
 
 // Uses the largest size at which everything fits. If none does, it keeps what fits at the smallest.
 pub fn mark(design: Design, position: Int, template: Template) -> List<Label> {
@@ -13,32 +21,53 @@ pub fn mark(design: Design, position: Int, template: Template) -> List<Label> {
   var room = copy empty
   for size in font_sizes {
     room = copy empty
-    var fits = room.place(centered(template, title(design, position), size * 1.5))
-    if not fits {
-      _ = room.place(centered(template, ["{position}"], size * 1.5))
-    }
+    style = TitleStyle { size: size * 1.5, directions: [level, upright] }
+    if place_all(edit room, design, position, template, style, size) { return room.labels }
+  }
 
-    for edge in template.edges {
-      lines = wording.measurements(edge, design.notation)
-      if not room.place(labels.along(edge.curve, lines, size)) { fits = false }
+  // A title that only just fits can take the lengths' places. So it's turned, or else made smaller.
+  for style in [
+    TitleStyle { size: smallest_size * 1.5, directions: [upright] },
+    TitleStyle { size: smallest_size * 1.25, directions: [level] },
+  ] {
+    var retry = copy empty
+    if place_all(edit retry, design, position, template, style, smallest_size) {
+      return retry.labels
     }
-
-    if fits { break }
   }
 
   room.labels
+}
+
+// Places the title and then the lengths, and returns whether they all fit.
+fn place_all(
+  edit room: Room,
+  design: Design,
+  position: Int,
+  template: Template,
+  style: TitleStyle,
+  size: F64,
+) -> Bool {
+  var fits = room.place(centered(template, title(design, position), style))
+  if not fits { _ = room.place(centered(template, ["{position}"], style)) }
+
+  for edge in template.edges {
+    lines = wording.measurements(edge, design.notation)
+    if not room.place(labels.along(edge.curve, lines, size)) { fits = false }
+  }
+
+  fits
 }
 
 fn title(design: Design, position: Int) -> List<Text> {
   [wording.stone_name(design, position), wording.place(design, position)]
 }
 
-// Text in the middle of the stone reads across it, or else along it.
-fn centered(template: Template, lines: [Text], size: F64) -> List<Label> {
-  [point(1.0, 0.0), point(0.0, 1.0)].map(direction => Label {
+fn centered(template: Template, lines: [Text], style: TitleStyle) -> List<Label> {
+  style.directions.map(direction => Label {
     lines,
     center: template.middle,
     direction,
-    size,
+    size: style.size,
   })
 }

@@ -448,3 +448,6 @@ check("pointed", 24, "47-63/64", "7-15/16", 12, "1-1/2", "fractions")
 
 # A heading that's far too long for the frame at its usual size.
 check("pointed", 900.123456, 800.123456, 200.123456, 5, 10.123456, key_width=260.123456, key_depth=350.123456)
+
+# A keystone whose title has to be turned to leave room for its lengths.
+check("semicircular", 480, 240, 80, 5, 8, key_width=360, key_depth=28)
