@@ -187,3 +187,10 @@ test "fractions change nothing but the text" (plain: Sample, keyed: KeyedSample)
 }
 
 expect drawn_lines(arch(:pointed, 1200, 1000, 250, 9, 10))?.size == 10
+
+test "page 1 numbers a wide keystone that's shallow at the crown" {
+  design = Design { ..arch(:pointed, 1800, 1800, 215, 9, 10), key_width: 800.0, key_depth: 40.0 }
+  file = Booklet.of(design, ring.cut_stones(design), :a4).pdf()
+  first_page = file.cut_text("endstream").0
+  for position in 1..=9 { expect first_page.count("({position})") == 1 }
+}
