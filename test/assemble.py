@@ -8,6 +8,7 @@ import cmath
 import itertools
 import math
 import os
+import random
 import re
 import subprocess
 from fractions import Fraction
@@ -313,6 +314,60 @@ def check_overview(page, span, rise, stones):
         assert text.words.isdigit() or high.imag < min(heights) or low.imag > max(heights), f"it hides {text.words!r}"
 
 
+def crosses(line, other):
+    def straddles(a, b, c, d):
+        return cross(b - a, c - a) * cross(b - a, d - a) < 0
+
+    return straddles(*line, *other) and straddles(*other, *line)
+
+
+def check_key_number(page, position):
+    """A flat-topped keystone's number is inside it or just above its top, clear of all lines and text.
+    Returns which of the two."""
+    numbers = [text for text in page.texts if text.words == str(position)]
+    assert len(numbers) == 1, "the keystone has no number"
+    box = numbers[0].points()
+    check_legible(page)
+    for stroke in page.strokes:
+        for line in itertools.pairwise(stroke.points()):
+            is_crossed = any(crosses(line, side) for side in itertools.pairwise(box + box[:1]))
+            assert not is_crossed and not is_inside(line[0], box), "the keystone's number is on a line"
+
+    border = [stroke for stroke in page.strokes if stroke.is_closed][position - 1].points()
+    if is_inside(box[0], border):
+        return "inside"
+    across = [point.real for point in border]
+    near((sum(box) / 4).real, (min(across) + max(across)) / 2, "the middle of the keystone's number")
+    assert 0 < box[0].imag - max(point.imag for point in border) < 2, "the number isn't just above the top"
+    return "above"
+
+
+def check_flat_tops(count):
+    """Reads page 1 of this many arches of all proportions, with flat tops from paper-thin to towering."""
+    rng = random.Random(1)
+
+    def between(low, high):
+        return round(low * (high / low) ** rng.random(), 3)
+
+    found = []
+    while len(found) < count:
+        shape, paper = rng.choice(["semicircular", "segmental", "pointed"]), rng.choice(list(PAPERS))
+        span, position = between(100, 6000), rng.choice([2, 3, 5, 8])
+        rise = span * {"semicircular": 0.5, "segmental": between(0.01, 0.49), "pointed": between(0.51, 3)}[shape]
+        command = f"{shape} --span {span} --rise {rise:.4f} --depth {between(1, 300)} --stones {2 * position - 1}"
+        command += f" --mortar {rng.choice([0, 10])} --key-depth {between(0.1, 3000)} --paper {paper}"
+        command += rng.choice(["", f" --key-width {span * between(0.002, 0.98):.3f}"])
+        outcome = subprocess.run([os.environ["PROGRAM"], *command.split()], capture_output=True, text=True)
+        if outcome.returncode == 1:  # It was refused, most likely as too shallow for its joints.
+            continue
+        print(command)
+        assert outcome.returncode == 0, outcome.stderr
+        page = next(read_pages("arch.pdf"))
+        check_paper(page, paper)
+        found.append((shape, check_key_number(page, position)))
+    assert len(set(found)) == 6, "each shape should have been numbered in both places"
+
+
 def check_keystone(notes, laid, rise, key_width, key_depth, unit_name):
     """The keystone, as it's laid, has the width and depth that were asked for, and just fits its block."""
     size = UNITS[unit_name][1]
@@ -451,3 +506,5 @@ check("pointed", 900.123456, 800.123456, 200.123456, 5, 10.123456, key_width=260
 
 # A keystone whose title has to be turned to leave room for its lengths.
 check("semicircular", 480, 240, 80, 5, 8, key_width=360, key_depth=28)
+
+check_flat_tops(200)
