@@ -79,5 +79,6 @@ None.
   So once it's cut out, a template with an edge under about 45 mm may lack some lengths. So may
   a flat-topped keystone that's under about 20 mm deep. Any other has them all, on every paper, and its
   position is turned or made smaller if it would be in their way.
-  On page 1, a stone that's drawn too small for its number has none.
+- On page 1, a flat-topped keystone always has its number, crossing no outline or text. It's just above
+  the top if it doesn't fit in the middle. Any other stone that's drawn too small for its number has none.
 - A refusal leaves an earlier PDF of the same name as it was.

@@ -109,6 +109,7 @@ It's also checked that no stone has an edge under 0.1 mm.
 - That a sheet's heading has every dimension that you gave, so different arches' sheets never read alike.
 - That a template has its position and all its lengths inside the outline, on every paper, unless it has
   an edge under 45 mm or a flat top under 20 mm deep.
+- That page 1 numbers a flat-topped keystone, inside it or just above it, and clear of all lines and text.
 - Everything on the pages. test/assemble.py reads back the PDFs of 42 arches, which include every shape,
   unit and paper, 17 custom keystones and 4 arches in fractions. It checks the pages' sizes, the rulers, the
   labels inside and outside each outline, and page 1. Then it trims and tapes the sheets, sets the supports

@@ -44,15 +44,19 @@ fn draw_arch(edit page: Page, design: Design, stones: [Stone], area: Rectangle) 
     page.outline(outline, :fine)
 
     var room = Room.inside(outline)
-    _ = room.place([5.0, 3.5, 2.5, 1.8].map(size => Label {
-      lines: ["{index + 1}"],
-      center: view.show(stone.middle()),
-      direction: point(1.0, 0.0),
-      size,
-    }))
-
+    middle = view.show(stone.middle())
+    fits = room.place([5.0, 3.5, 2.5, 1.8].map(size => number(index + 1, middle, size)))
     for label in room.labels { label.draw(edit page) }
+
+    // No stone is higher than a flat top, and there's space between the area and the caption.
+    if not fits and stone.halfway_along(:top) is some(top) {
+      number(index + 1, view.show(top) + point(0.0, 2.5), 3.5).draw(edit page)
+    }
   }
+}
+
+fn number(position: Int, center: Point, size: F64) -> Label {
+  Label { lines: ["{position}"], center, direction: point(1.0, 0.0), size }
 }
 
 data View { scale: F64, shift: Point }

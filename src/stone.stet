@@ -49,6 +49,7 @@ pub fn Stone.middle(self) -> Point {
   inner.mix(outer, 0.5)
 }
 
-fn Stone.halfway_along(self, side: Side) -> Point? {
+// Returns none if the stone has no such side.
+pub fn Stone.halfway_along(self, side: Side) -> Point? {
   (try @edges.first_where(edge => edge.side == side)).curve.point_at(0.5)
 }
