@@ -2,6 +2,7 @@
 import cli
 import io
 import system
+import unix { Stderr }
 import ./booklet { Booklet }
 import ./design { Design, Opening, Shape, StoneCount }
 import ./paper { Paper }
@@ -91,6 +92,17 @@ fn main() -> u8 {
   claim if refuse called { result == 1 and io.save never called }
   claim if result == 0 {
     after cli.read(_, _, _, _, _) returned _ { io.save returned _ }
+  }
+
+  // Success also means that the cutting list was printed. If what Console.print was given is lost,
+  // the runtime changes the exit code. Nothing does that for standard error.
+  claim if result == 0 {
+    after io.save(_, _, _) returned _ {
+      any Booklet.notes(_) returned notes {
+        (any Console.print(text) returned _ { text.starts_with(notes.join("\n")) })
+          or any Stderr.write(bytes) returned :done { bytes.starts_with(notes.join("\n")) }
+      }
+    }
   }
 
   // An arch only goes unsaved for its shape, its keystone, a lost stone or the limit on sheets.

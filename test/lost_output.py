@@ -1,5 +1,5 @@
 #!/usr/bin/env python3
-"""A run that loses its cutting list says so in its exit code, and still writes the whole PDF."""
+"""A run that loses its PDF or its cutting list says so in its exit code."""
 import os
 import subprocess
 from pathlib import Path
@@ -16,8 +16,14 @@ def draw(output):
 
 
 assert draw("-o whole.pdf") == 0
-for sink, expected in (("/dev/full", 101), ("&9", 141)):
-    output = f"-o /dev/stdout >x.pdf 2>{sink}"
-    code = draw(output)
-    assert code == expected, f"{output} exits with {code}, and not {expected}"
-    assert Path("x.pdf").read_bytes() == Path("whole.pdf").read_bytes()
+
+# A full disk, a closed pipe, and no stream at all.
+for sink, expected in (("/dev/full", 101), ("&9", 141), ("&-", 101)):
+    assert draw(f"-o /dev/stdout >{sink}") == 3
+
+    # Whichever stream the list is lost on, the PDF is still whole.
+    for output in (f"-o x.pdf >{sink}", f"-o /dev/stdout >x.pdf 2>{sink}"):
+        code = draw(output)
+        assert code == expected, f"{output} exits with {code}, and not {expected}"
+        assert Path("x.pdf").read_bytes() == Path("whole.pdf").read_bytes()
+        os.remove("x.pdf")
