@@ -18,6 +18,7 @@ None.
 8. If I type in the width or depth that a refusal suggests, I don't get that refusal again.
 9. Typing a fraction gives exactly the same answer as typing its decimal.
 10. `--fractions` never changes a stone's outline, the number of pages, or whether an arch is drawn.
+11. Exit code 0 for an arch means that both the PDF and the cutting list were written.
 
 ## Other rules
 - The two lowest stones sit on a full joint, centered on the line from the arc's center through the end

@@ -75,7 +75,9 @@ and by test/largest.sh at the ends of the limits.
   width, unless it's 0, isn't refused as too wide. The arch may still be refused for another reason.
   That they're the least depth and the greatest width that work is only tested.
 - **Exit codes.** A refused arch writes no file and exits with 1. Exit code 0 for an arch means that a
-  file was saved. That it has the name you gave is only tested.
+  file was saved, and that the cutting list was then written to standard error or handed to standard
+  output. That the file has the name you gave is only tested. So is that a list which standard output
+  loses doesn't exit with 0, and which of 101 and 141 a lost list gets.
 - **Piping.** The cutting list only goes to standard output if the system says that the PDF goes
   somewhere else. Otherwise it goes to standard error, so don't add `2>&1` when you pipe the PDF.
 

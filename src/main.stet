@@ -160,7 +160,16 @@ fn main() -> u8 {
   pages = booklet.page_count().with_noun("page", "pages")
   name = options.out?.text() else "arch.pdf"
   receipt = "Wrote {pages} to {name}. Print on {options.paper.name} paper at 100%."
-  listing = "{booklet.notes().join("\n")}\n\n{receipt}"
-  if may_share_output { io.print_error(listing) } else { Console.print(listing) }
-  0
+  notes = booklet.notes().join("\n")
+  if not may_share_output {
+    Console.print("{notes}\n\n{receipt}")
+    return 0
+  }
+
+  // These are the codes that the runtime exits with when standard output is lost.
+  match Stderr.write("{notes}\n\n{system.unquoted_line(receipt)}\n") {
+    :done => 0
+    :failed(:closed) => 141
+    :failed(_) => 101
+  }
 }
