@@ -46,6 +46,15 @@ the list says that stones are all alike, one template will do for them all.
    With 10 mm of mortar, a semicircular arch's supports are 5 mm below the line that the rise is
    measured from.
 
+Before you cut:
+- Cut by the outline, and use the rounded lengths only for checking, since their errors add up around
+  the ring.
+- A pointed arch's upright joint only reaches the rise if you rake its mortar up to the point.
+- The program doesn't judge whether a stone is strong enough, and the least keystone depth that it allows
+  may be far too thin.
+- A length of more than about 15 digits, such as an almost flat arch's radius, isn't exact in its last
+  digits.
+
 ## What's proved, and what's tested
 ### Proved
 These hold for every run that doesn't crash. They start from the options once they've been read, and
