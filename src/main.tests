@@ -3,6 +3,14 @@ import server/scenarios { CommandResult, read_file, run_command, write_file }
 
 fn with_tool(scene: fn()) { scenarios.run(main, autostart: false, scene) }
 
+// Runs one command on a machine of its own. It has to succeed, and print just this.
+fn expect_output(arguments: Str, output: Str) {
+  with_tool(() => {
+    expect run_command(arguments) == CommandResult { stdout: output }
+  })
+}
+
+// This goes inside `with_tool`, so that a test can go on to try what the refusal suggests.
 fn expect_refusal(arguments: Str, reason: Str) {
   write_file("arch.pdf", "an earlier drawing")
   expect run_command(arguments) == CommandResult { exit_code: 1, stderr: "archstone: {reason}\n" }
@@ -10,29 +18,28 @@ fn expect_refusal(arguments: Str, reason: Str) {
 }
 
 const ring_options = "--depth 250 --stones 9 --mortar 10"
+const too_small = "even with no mortar, a stone would have an edge under 0.1 mm. Use fewer stones, or check the lengths and their --unit"
 
 // By hand, the inner arc is 600 (pi / 9 - 2 asin(5 / 600)).
 test "a semicircle's rise may be left out" with scenarios {
-  with_tool(() => {
-    listing = """
-      A semicircular arch, span 1200 mm, rise 600 mm
-      9 stones, depth 250 mm, mortar 10 mm
-      Radius: 600.0 mm inner, 850.0 mm outer
-      Center: the middle of the span, on the springing line
-      Supports: level, 5 mm below the springing line
+  arguments = "semicircular --span 1200 {ring_options}"
+  output = """
+    A semicircular arch, span 1200 mm, rise 600 mm
+    9 stones, depth 250 mm, mortar 10 mm
+    Radius: 600.0 mm inner, 850.0 mm outer
+    Center: the middle of the span, on the springing line
+    Supports: level, 5 mm below the springing line
 
-      Stones 1 to 9, all alike (pages 2 to 37)
-        inner arc 199.4 mm, chord 198.5 mm
-        outer arc 286.7 mm, chord 285.3 mm
-        left joint 250.0 mm
-        right joint 250.0 mm
+    Stones 1 to 9, all alike (pages 2 to 37)
+      inner arc 199.4 mm, chord 198.5 mm
+      outer arc 286.7 mm, chord 285.3 mm
+      left joint 250.0 mm
+      right joint 250.0 mm
 
-      Wrote 37 pages to arch.pdf. Print on a4 paper at 100%.
+    Wrote 37 pages to arch.pdf. Print on a4 paper at 100%.
 
-      """
-    expect run_command("semicircular --span 1200 {ring_options}")
-      == CommandResult { stdout: listing }
-  })
+    """
+  expect_output(arguments, output)
 }
 
 test "mortar that would swallow a stone is refused, with the thickest that wouldn't"
@@ -61,12 +68,7 @@ test "a refusal gives its thicknesses in the mason's unit" with scenarios {
 
 test "stones that are too small aren't blamed on the mortar" with scenarios {
   arguments = each("--depth 50 --stones 10000", "--depth 0.09 --stones 3")
-  with_tool(
-    () => expect_refusal(
-      "semicircular --span 200 --mortar 1 {arguments}",
-      "even with no mortar, a stone would have an edge under 0.1 mm. Use fewer stones, or check the lengths and their --unit",
-    )
-  )
+  with_tool(() => expect_refusal("semicircular --span 200 --mortar 1 {arguments}", too_small))
 }
 
 test "a rise that can't make the shape is refused" with scenarios {
@@ -181,10 +183,7 @@ test "a keystone that's too narrow isn't blamed on the mortar" with scenarios {
     ("pointed --span 1200 --rise 1000", "0.176", "0.177"),
   )
   with_tool(() => {
-    expect_refusal(
-      "{opening} {ring_options} --key-width {too_narrow}",
-      "even with no mortar, a stone would have an edge under 0.1 mm. Use fewer stones, or check the lengths and their --unit",
-    )
+    expect_refusal("{opening} {ring_options} --key-width {too_narrow}", too_small)
     expect run_command("{opening} {ring_options} --key-width {enough}").exit_code == 0
   })
 }
@@ -212,154 +211,147 @@ test "if no width works, the arch is refused as with neither option" with scenar
     )
     expect_refusal(
       "semicircular --span 300 --depth 0.09 --stones 21 --mortar 1{keystone}",
-      "even with no mortar, a stone would have an edge under 0.1 mm. Use fewer stones, or check the lengths and their --unit",
+      too_small,
     )
   })
 }
 
 test "a keystone with a width of its own is listed with its block" with scenarios {
-  with_tool(() => {
-    listing = """
-      A segmental arch, span 72 in, rise 12 in
-      13 stones, depth 10 in, mortar 0.375 in
-      Radius: 60.000 in inner, 70.000 in outer
-      Center: 48.000 in below the middle of the span
-      Supports: 53.13 degrees from level, 0.1875 in back from the radius through the span's end
-      Keystone: 8.000 in wide at the opening, from a block 9.396 in wide and 10.134 in high
+  arguments = "segmental --span 72 --rise 12 --depth 10 --stones 13 --mortar 0.375 --key-width 8 --unit inch --paper a0"
+  output = """
+    A segmental arch, span 72 in, rise 12 in
+    13 stones, depth 10 in, mortar 0.375 in
+    Radius: 60.000 in inner, 70.000 in outer
+    Center: 48.000 in below the middle of the span
+    Supports: 53.13 degrees from level, 0.1875 in back from the radius through the span's end
+    Keystone: 8.000 in wide at the opening, from a block 9.396 in wide and 10.134 in high
 
-      Stones 1 to 6, all alike (pages 2 to 7)
-        inner arc 5.362 in, chord 5.360 in
-        outer arc 6.318 in, chord 6.316 in
-        left joint 10.000 in
-        right joint 10.000 in
+    Stones 1 to 6, all alike (pages 2 to 7)
+      inner arc 5.362 in, chord 5.360 in
+      outer arc 6.318 in, chord 6.316 in
+      left joint 10.000 in
+      right joint 10.000 in
 
-      Stone 7 (page 8)
-        inner arc 8.006 in, chord 8.000 in
-        outer arc 9.403 in, chord 9.396 in
-        left joint 10.000 in
-        right joint 10.000 in
+    Stone 7 (page 8)
+      inner arc 8.006 in, chord 8.000 in
+      outer arc 9.403 in, chord 9.396 in
+      left joint 10.000 in
+      right joint 10.000 in
 
-      Stones 8 to 13, all alike (pages 9 to 14)
-        inner arc 5.362 in, chord 5.360 in
-        outer arc 6.318 in, chord 6.316 in
-        left joint 10.000 in
-        right joint 10.000 in
+    Stones 8 to 13, all alike (pages 9 to 14)
+      inner arc 5.362 in, chord 5.360 in
+      outer arc 6.318 in, chord 6.316 in
+      left joint 10.000 in
+      right joint 10.000 in
 
-      Wrote 14 pages to arch.pdf. Print on a0 paper at 100%.
+    Wrote 14 pages to arch.pdf. Print on a0 paper at 100%.
 
-      """
-    arguments = "segmental --span 72 --rise 12 --depth 10 --stones 13 --mortar 0.375 --key-width 8 --unit inch --paper a0"
-    expect run_command(arguments) == CommandResult { stdout: listing }
-  })
+    """
+  expect_output(arguments, output)
 }
 
 test "a wide keystone with a flat top" with scenarios {
-  with_tool(() => {
-    listing = """
-      A semicircular arch, span 1200 mm, rise 600 mm
-      9 stones, depth 250 mm, mortar 10 mm
-      Radius: 600.0 mm inner, 850.0 mm outer
-      Center: the middle of the span, on the springing line
-      Supports: level, 5 mm below the springing line
-      Keystone: 260.0 mm wide at the opening, from a block 428.1 mm wide and 364.3 mm high
+  arguments = "semicircular --span 1200 --depth 250 --stones 9 --mortar 10 --key-width 260 --key-depth 350 --paper a0"
+  output = """
+    A semicircular arch, span 1200 mm, rise 600 mm
+    9 stones, depth 250 mm, mortar 10 mm
+    Radius: 600.0 mm inner, 850.0 mm outer
+    Center: the middle of the span, on the springing line
+    Supports: level, 5 mm below the springing line
+    Keystone: 260.0 mm wide at the opening, from a block 428.1 mm wide and 364.3 mm high
 
-      Stones 1 to 4, all alike (pages 2 to 5)
-        inner arc 191.6 mm, chord 190.8 mm
-        outer arc 275.6 mm, chord 274.4 mm
-        left joint 250.0 mm
-        right joint 250.0 mm
+    Stones 1 to 4, all alike (pages 2 to 5)
+      inner arc 191.6 mm, chord 190.8 mm
+      outer arc 275.6 mm, chord 274.4 mm
+      left joint 250.0 mm
+      right joint 250.0 mm
 
-      Stone 5 (page 6)
-        inner arc 262.1 mm, chord 260.0 mm
-        top 428.1 mm
-        left joint 373.8 mm
-        right joint 373.8 mm
+    Stone 5 (page 6)
+      inner arc 262.1 mm, chord 260.0 mm
+      top 428.1 mm
+      left joint 373.8 mm
+      right joint 373.8 mm
 
-      Stones 6 to 9, all alike (pages 7 to 10)
-        inner arc 191.6 mm, chord 190.8 mm
-        outer arc 275.6 mm, chord 274.4 mm
-        left joint 250.0 mm
-        right joint 250.0 mm
+    Stones 6 to 9, all alike (pages 7 to 10)
+      inner arc 191.6 mm, chord 190.8 mm
+      outer arc 275.6 mm, chord 274.4 mm
+      left joint 250.0 mm
+      right joint 250.0 mm
 
-      Wrote 10 pages to arch.pdf. Print on a0 paper at 100%.
+    Wrote 10 pages to arch.pdf. Print on a0 paper at 100%.
 
-      """
-    arguments = "semicircular --span 1200 --depth 250 --stones 9 --mortar 10 --key-width 260 --key-depth 350 --paper a0"
-    expect run_command(arguments) == CommandResult { stdout: listing }
-  })
+    """
+  expect_output(arguments, output)
 }
 
 test "a pointed keystone with a flat top, which is shallower than the ring" with scenarios {
-  with_tool(() => {
-    listing = """
-      A pointed arch, span 1200 mm, rise 1000 mm
-      9 stones, depth 250 mm, mortar 10 mm
-      Radius: 1133.3 mm inner, 1383.3 mm outer
-      Centers: on the springing line, each 533.3 mm past the middle of the span
-      Supports: level, 5 mm below the springing line
-      Keystone: 223.7 mm wide at the opening, from a block 598.8 mm wide and 268.3 mm high
+  arguments =
+    "pointed --span 1200 --rise 1000 --depth 250 --stones 9 --mortar 10 --key-depth 200 --paper a0"
+  output = """
+    A pointed arch, span 1200 mm, rise 1000 mm
+    9 stones, depth 250 mm, mortar 10 mm
+    Radius: 1133.3 mm inner, 1383.3 mm outer
+    Centers: on the springing line, each 533.3 mm past the middle of the span
+    Supports: level, 5 mm below the springing line
+    Keystone: 223.7 mm wide at the opening, from a block 598.8 mm wide and 268.3 mm high
 
-      Stones 1 to 4, all alike (pages 2 to 5)
-        inner arc 262.2 mm, chord 261.6 mm
-        outer arc 322.3 mm, chord 321.5 mm
-        left joint 250.0 mm
-        right joint 250.0 mm
+    Stones 1 to 4, all alike (pages 2 to 5)
+      inner arc 262.2 mm, chord 261.6 mm
+      outer arc 322.3 mm, chord 321.5 mm
+      left joint 250.0 mm
+      right joint 250.0 mm
 
-      Stone 5 (page 6)
-        left inner arc 131.1 mm, chord 131.0 mm
-        right inner arc 131.1 mm, chord 131.0 mm
-        top 598.7 mm
-        left joint 327.3 mm
-        right joint 327.3 mm
+    Stone 5 (page 6)
+      left inner arc 131.1 mm, chord 131.0 mm
+      right inner arc 131.1 mm, chord 131.0 mm
+      top 598.7 mm
+      left joint 327.3 mm
+      right joint 327.3 mm
 
-      Stones 6 to 9, all alike (pages 7 to 10)
-        inner arc 262.2 mm, chord 261.6 mm
-        outer arc 322.3 mm, chord 321.5 mm
-        left joint 250.0 mm
-        right joint 250.0 mm
+    Stones 6 to 9, all alike (pages 7 to 10)
+      inner arc 262.2 mm, chord 261.6 mm
+      outer arc 322.3 mm, chord 321.5 mm
+      left joint 250.0 mm
+      right joint 250.0 mm
 
-      Wrote 10 pages to arch.pdf. Print on a0 paper at 100%.
+    Wrote 10 pages to arch.pdf. Print on a0 paper at 100%.
 
-      """
-    arguments = "pointed --span 1200 --rise 1000 --depth 250 --stones 9 --mortar 10 --key-depth 200 --paper a0"
-    expect run_command(arguments) == CommandResult { stdout: listing }
-  })
+    """
+  expect_output(arguments, output)
 }
 
 test "a keystone that's just deep enough" with scenarios {
-  with_tool(() => {
-    listing = """
-      A semicircular arch, span 60 cm, rise 30 cm
-      3 stones, depth 15 cm, mortar 1 cm
-      Radius: 30.00 cm inner, 45.00 cm outer
-      Center: the middle of the span, on the springing line
-      Supports: level, 0.5 cm below the springing line
-      Keystone: 20.00 cm wide at the opening, from a block 30.48 cm wide and 14.07 cm high
+  arguments = "semicircular --span 60 --depth 15 --stones 3 --mortar 1 --key-width 20 --key-depth 12.35 --unit cm --paper a0"
+  output = """
+    A semicircular arch, span 60 cm, rise 30 cm
+    3 stones, depth 15 cm, mortar 1 cm
+    Radius: 30.00 cm inner, 45.00 cm outer
+    Center: the middle of the span, on the springing line
+    Supports: level, 0.5 cm below the springing line
+    Keystone: 20.00 cm wide at the opening, from a block 30.48 cm wide and 14.07 cm high
 
-      Stone 1 (page 2)
-        inner arc 35.43 cm, chord 33.41 cm
-        outer arc 53.64 cm, chord 50.52 cm
-        left joint 15.00 cm
-        right joint 15.00 cm
+    Stone 1 (page 2)
+      inner arc 35.43 cm, chord 33.41 cm
+      outer arc 53.64 cm, chord 50.52 cm
+      left joint 15.00 cm
+      right joint 15.00 cm
 
-      Stone 2 (page 3)
-        inner arc 20.39 cm, chord 20.00 cm
-        top 30.48 cm
-        left joint 15.01 cm
-        right joint 15.01 cm
+    Stone 2 (page 3)
+      inner arc 20.39 cm, chord 20.00 cm
+      top 30.48 cm
+      left joint 15.01 cm
+      right joint 15.01 cm
 
-      Stone 3 (page 4)
-        inner arc 35.43 cm, chord 33.41 cm
-        outer arc 53.64 cm, chord 50.52 cm
-        left joint 15.00 cm
-        right joint 15.00 cm
+    Stone 3 (page 4)
+      inner arc 35.43 cm, chord 33.41 cm
+      outer arc 53.64 cm, chord 50.52 cm
+      left joint 15.00 cm
+      right joint 15.00 cm
 
-      Wrote 4 pages to arch.pdf. Print on a0 paper at 100%.
+    Wrote 4 pages to arch.pdf. Print on a0 paper at 100%.
 
-      """
-    arguments = "semicircular --span 60 --depth 15 --stones 3 --mortar 1 --key-width 20 --key-depth 12.35 --unit cm --paper a0"
-    expect run_command(arguments) == CommandResult { stdout: listing }
-  })
+    """
+  expect_output(arguments, output)
 }
 
 test "a keystone that's too shallow is refused, with the least depth that isn't" with scenarios {
@@ -398,26 +390,24 @@ test "a flat top that's too wide to count its sheets is refused" with scenarios 
 }
 
 test "lengths may be typed as fractions, and are still shown as decimals" with scenarios {
-  with_tool(() => {
-    listing = """
-      A segmental arch, span 72.5 in, rise 12 in
-      13 stones, depth 9.75 in, mortar 0.375 in
-      Radius: 60.753 in inner, 70.503 in outer
-      Center: 48.753 in below the middle of the span
-      Supports: 53.37 degrees from level, 0.1875 in back from the radius through the span's end
+  arguments = "segmental --span 72-1/2 --rise 12 --depth 9-12/16 --stones 13 --mortar 3/8 --unit inch --paper a0"
+  output = """
+    A segmental arch, span 72.5 in, rise 12 in
+    13 stones, depth 9.75 in, mortar 0.375 in
+    Radius: 60.753 in inner, 70.503 in outer
+    Center: 48.753 in below the middle of the span
+    Supports: 53.37 degrees from level, 0.1875 in back from the radius through the span's end
 
-      Stones 1 to 13, all alike (pages 2 to 14)
-        inner arc 5.601 in, chord 5.599 in
-        outer arc 6.560 in, chord 6.557 in
-        left joint 9.750 in
-        right joint 9.750 in
+    Stones 1 to 13, all alike (pages 2 to 14)
+      inner arc 5.601 in, chord 5.599 in
+      outer arc 6.560 in, chord 6.557 in
+      left joint 9.750 in
+      right joint 9.750 in
 
-      Wrote 14 pages to arch.pdf. Print on a0 paper at 100%.
+    Wrote 14 pages to arch.pdf. Print on a0 paper at 100%.
 
-      """
-    arguments = "segmental --span 72-1/2 --rise 12 --depth 9-12/16 --stones 13 --mortar 3/8 --unit inch --paper a0"
-    expect run_command(arguments) == CommandResult { stdout: listing }
-  })
+    """
+  expect_output(arguments, output)
 }
 
 test "every length gives the same answer as a fraction and as a decimal" with scenarios {
@@ -443,100 +433,94 @@ test "any other fraction is a mistake in the command line" with scenarios {
 }
 
 test "--fractions shows a segmental arch and its keystone in sixteenths" with scenarios {
-  with_tool(() => {
-    listing = """
-      A segmental arch, span 72 in, rise 12 in
-      13 stones, depth 10 in, mortar 3/8 in
-      Radius: 60 in inner, 70 in outer
-      Center: 48 in below the middle of the span
-      Supports: 53.13 degrees from level, 3/16 in back from the radius through the span's end
-      Keystone: 8 in wide at the opening, from a block 10 in wide and 14-3/16 in high
+  arguments = "segmental --span 72 --rise 12 --depth 10 --stones 13 --mortar 0.375 --key-width 8 --key-depth 14 --unit inch --paper a0 --fractions"
+  output = """
+    A segmental arch, span 72 in, rise 12 in
+    13 stones, depth 10 in, mortar 3/8 in
+    Radius: 60 in inner, 70 in outer
+    Center: 48 in below the middle of the span
+    Supports: 53.13 degrees from level, 3/16 in back from the radius through the span's end
+    Keystone: 8 in wide at the opening, from a block 10 in wide and 14-3/16 in high
 
-      Stones 1 to 6, all alike (pages 2 to 7)
-        inner arc 5-3/8 in, chord 5-3/8 in
-        outer arc 6-5/16 in, chord 6-5/16 in
-        left joint 10 in
-        right joint 10 in
+    Stones 1 to 6, all alike (pages 2 to 7)
+      inner arc 5-3/8 in, chord 5-3/8 in
+      outer arc 6-5/16 in, chord 6-5/16 in
+      left joint 10 in
+      right joint 10 in
 
-      Stone 7 (page 8)
-        inner arc 8 in, chord 8 in
-        top 10 in
-        left joint 14-3/16 in
-        right joint 14-3/16 in
+    Stone 7 (page 8)
+      inner arc 8 in, chord 8 in
+      top 10 in
+      left joint 14-3/16 in
+      right joint 14-3/16 in
 
-      Stones 8 to 13, all alike (pages 9 to 14)
-        inner arc 5-3/8 in, chord 5-3/8 in
-        outer arc 6-5/16 in, chord 6-5/16 in
-        left joint 10 in
-        right joint 10 in
+    Stones 8 to 13, all alike (pages 9 to 14)
+      inner arc 5-3/8 in, chord 5-3/8 in
+      outer arc 6-5/16 in, chord 6-5/16 in
+      left joint 10 in
+      right joint 10 in
 
-      Wrote 14 pages to arch.pdf. Print on a0 paper at 100%.
+    Wrote 14 pages to arch.pdf. Print on a0 paper at 100%.
 
-      """
-    arguments = "segmental --span 72 --rise 12 --depth 10 --stones 13 --mortar 0.375 --key-width 8 --key-depth 14 --unit inch --paper a0 --fractions"
-    expect run_command(arguments) == CommandResult { stdout: listing }
-  })
+    """
+  expect_output(arguments, output)
 }
 
 test "--fractions shows a pointed arch's setback in thirty-seconds" with scenarios {
-  with_tool(() => {
-    listing = """
-      A pointed arch, span 36-1/2 in, rise 30-1/4 in
-      9 stones, depth 8 in, mortar 3/16 in
-      Radius: 34-3/16 in inner, 42-3/16 in outer
-      Centers: on the springing line, each 15-15/16 in past the middle of the span
-      Supports: level, 3/32 in below the springing line
-      Keystone: 6-1/2 in wide at the opening, from a block 23-7/8 in wide and 12-3/4 in high
+  arguments = "pointed --span 36-1/2 --rise 30-1/4 --depth 8 --stones 9 --mortar 3/16 --key-width 6-1/2 --key-depth 10-3/4 --unit inch --paper a0 --fractions"
+  output = """
+    A pointed arch, span 36-1/2 in, rise 30-1/4 in
+    9 stones, depth 8 in, mortar 3/16 in
+    Radius: 34-3/16 in inner, 42-3/16 in outer
+    Centers: on the springing line, each 15-15/16 in past the middle of the span
+    Supports: level, 3/32 in below the springing line
+    Keystone: 6-1/2 in wide at the opening, from a block 23-7/8 in wide and 12-3/4 in high
 
-      Stones 1 to 4, all alike (pages 2 to 5)
-        inner arc 8-1/8 in, chord 8-1/8 in
-        outer arc 10-1/16 in, chord 10-1/16 in
-        left joint 8 in
-        right joint 8 in
+    Stones 1 to 4, all alike (pages 2 to 5)
+      inner arc 8-1/8 in, chord 8-1/8 in
+      outer arc 10-1/16 in, chord 10-1/16 in
+      left joint 8 in
+      right joint 8 in
 
-      Stone 5 (page 6)
-        left inner arc 3-13/16 in, chord 3-13/16 in
-        right inner arc 3-13/16 in, chord 3-13/16 in
-        top 23-13/16 in
-        left joint 15-3/8 in
-        right joint 15-3/8 in
+    Stone 5 (page 6)
+      left inner arc 3-13/16 in, chord 3-13/16 in
+      right inner arc 3-13/16 in, chord 3-13/16 in
+      top 23-13/16 in
+      left joint 15-3/8 in
+      right joint 15-3/8 in
 
-      Stones 6 to 9, all alike (pages 7 to 10)
-        inner arc 8-1/8 in, chord 8-1/8 in
-        outer arc 10-1/16 in, chord 10-1/16 in
-        left joint 8 in
-        right joint 8 in
+    Stones 6 to 9, all alike (pages 7 to 10)
+      inner arc 8-1/8 in, chord 8-1/8 in
+      outer arc 10-1/16 in, chord 10-1/16 in
+      left joint 8 in
+      right joint 8 in
 
-      Wrote 10 pages to arch.pdf. Print on a0 paper at 100%.
+    Wrote 10 pages to arch.pdf. Print on a0 paper at 100%.
 
-      """
-    arguments = "pointed --span 36-1/2 --rise 30-1/4 --depth 8 --stones 9 --mortar 3/16 --key-width 6-1/2 --key-depth 10-3/4 --unit inch --paper a0 --fractions"
-    expect run_command(arguments) == CommandResult { stdout: listing }
-  })
+    """
+  expect_output(arguments, output)
 }
 
 test "--fractions leaves a decimal that isn't in sixty-fourths, and rounds a half up"
     with scenarios {
-  with_tool(() => {
-    listing = """
-      A semicircular arch, span 48.1 in, rise 24.05 in
-      7 stones, depth 8-1/32 in, mortar 0 in
-      Radius: 24-1/16 in inner, 32-1/16 in outer
-      Center: the middle of the span, on the springing line
-      Supports: level, 0 in below the springing line
+  arguments = "semicircular --span 48.1 --depth 8-1/32 --stones 7 --mortar 0 --unit inch --paper a0 --fractions"
+  output = """
+    A semicircular arch, span 48.1 in, rise 24.05 in
+    7 stones, depth 8-1/32 in, mortar 0 in
+    Radius: 24-1/16 in inner, 32-1/16 in outer
+    Center: the middle of the span, on the springing line
+    Supports: level, 0 in below the springing line
 
-      Stones 1 to 7, all alike (pages 2 to 8)
-        inner arc 10-13/16 in, chord 10-11/16 in
-        outer arc 14-3/8 in, chord 14-1/4 in
-        left joint 8-1/16 in
-        right joint 8-1/16 in
+    Stones 1 to 7, all alike (pages 2 to 8)
+      inner arc 10-13/16 in, chord 10-11/16 in
+      outer arc 14-3/8 in, chord 14-1/4 in
+      left joint 8-1/16 in
+      right joint 8-1/16 in
 
-      Wrote 8 pages to arch.pdf. Print on a0 paper at 100%.
+    Wrote 8 pages to arch.pdf. Print on a0 paper at 100%.
 
-      """
-    arguments = "semicircular --span 48.1 --depth 8-1/32 --stones 7 --mortar 0 --unit inch --paper a0 --fractions"
-    expect run_command(arguments) == CommandResult { stdout: listing }
-  })
+    """
+  expect_output(arguments, output)
 }
 
 test "--fractions needs inches, even for an arch that would be refused" with scenarios {
@@ -586,39 +570,37 @@ test "a refusal suggests a sixteenth that works" with scenarios {
 }
 
 test "a block is rounded up to a sixteenth, though the chord across it isn't" with scenarios {
-  with_tool(() => {
-    listing = """
-      A semicircular arch, span 36 in, rise 18 in
-      9 stones, depth 8 in, mortar 3/8 in
-      Radius: 18 in inner, 26 in outer
-      Center: the middle of the span, on the springing line
-      Supports: level, 3/16 in below the springing line
-      Keystone: 7 in wide at the opening, from a block 10-5/16 in wide and 8-3/8 in high
+  arguments = "semicircular --span 36 --depth 8 --stones 9 --mortar 3/8 --key-width 7 --unit inch --fractions --paper a0"
+  output = """
+    A semicircular arch, span 36 in, rise 18 in
+    9 stones, depth 8 in, mortar 3/8 in
+    Radius: 18 in inner, 26 in outer
+    Center: the middle of the span, on the springing line
+    Supports: level, 3/16 in below the springing line
+    Keystone: 7 in wide at the opening, from a block 10-5/16 in wide and 8-3/8 in high
 
-      Stones 1 to 4, all alike (pages 2 to 5)
-        inner arc 5-3/4 in, chord 5-3/4 in
-        outer arc 8-1/2 in, chord 8-7/16 in
-        left joint 8 in
-        right joint 8 in
+    Stones 1 to 4, all alike (pages 2 to 5)
+      inner arc 5-3/4 in, chord 5-3/4 in
+      outer arc 8-1/2 in, chord 8-7/16 in
+      left joint 8 in
+      right joint 8 in
 
-      Stone 5 (page 6)
-        inner arc 7-1/16 in, chord 7 in
-        outer arc 10-5/16 in, chord 10-1/4 in
-        left joint 8 in
-        right joint 8 in
+    Stone 5 (page 6)
+      inner arc 7-1/16 in, chord 7 in
+      outer arc 10-5/16 in, chord 10-1/4 in
+      left joint 8 in
+      right joint 8 in
 
-      Stones 6 to 9, all alike (pages 7 to 10)
-        inner arc 5-3/4 in, chord 5-3/4 in
-        outer arc 8-1/2 in, chord 8-7/16 in
-        left joint 8 in
-        right joint 8 in
+    Stones 6 to 9, all alike (pages 7 to 10)
+      inner arc 5-3/4 in, chord 5-3/4 in
+      outer arc 8-1/2 in, chord 8-7/16 in
+      left joint 8 in
+      right joint 8 in
 
-      Wrote 10 pages to arch.pdf. Print on a0 paper at 100%.
+    Wrote 10 pages to arch.pdf. Print on a0 paper at 100%.
 
-      """
-    arguments = "semicircular --span 36 --depth 8 --stones 9 --mortar 3/8 --key-width 7 --unit inch --fractions --paper a0"
-    expect run_command(arguments) == CommandResult { stdout: listing }
-  })
+    """
+  expect_output(arguments, output)
 }
 
 test "a block is rounded up in every unit, unless it's on a mark, and the top edge isn't"
