@@ -26,6 +26,11 @@ test "a rise that can't make the shape is refused" with scenarios {
       "pointed --span 37 --rise 18.5 --unit inch {ring_options}",
       "a pointed arch's rise has to be more than half its span (18.5 in)",
     )
+    expect_refusal(
+      "pointed --span 1200 --rise 600 {ring_options}",
+      "a pointed arch's rise has to be more than half its span (600 mm)",
+    )
+    expect_refusal("segmental --span 1200 {ring_options}", "a segmental arch needs a --rise")
     expect_refusal("pointed --span 1200 {ring_options}", "a pointed arch needs a --rise")
   })
 }
@@ -180,10 +185,11 @@ test "a refusal suggests a sixteenth that works" with scenarios {
 }
 
 test "an arch that would take too much paper is refused" with scenarios {
+  (depth, sheets) = each((250, "106,200"), (2500, "1,094,931"))
   with_tool(
     () => expect_refusal(
-      "semicircular --span 12000 {ring_options} --unit inch",
-      "the templates would take 106,200 sheets, and the limit is 50,000. Check the lengths and their --unit, or choose a larger --paper",
+      "semicircular --span 12000 --depth {depth} --stones 9 --mortar 10 --unit inch",
+      "the templates would take {sheets} sheets, and the limit is 50,000. Check the lengths and their --unit, or choose a larger --paper",
     )
   )
 }
