@@ -21,121 +21,17 @@ test "the notes send the mason to the right pages" {
   }
 }
 
-// A number from 0.000001 to 999999, as likely to be tiny as huge.
-data AnyNumber { digits: Int, zeros: Int } where 1 <= digits <= 999 and 0 <= zeros <= 9
-
-fn AnyNumber.value(self) -> Exact { Exact.units(@digits * 10.pow(@zeros)) }
-
-type FewStones = Int where 1 <= it <= 6
-
-test "an arch of any proportions is drawn or refused, without a crash" (
-  span: AnyNumber,
-  rise: AnyNumber,
-  depth: AnyNumber,
-  mortar: AnyNumber?,
-  stone_count: FewStones,
-  notation: Notation,
-) {
-  unit = notation.unit
-  for shape in Shape.all {
-    height: Exact? = if shape == :semicircular { none } else { rise.value() }
-    opening = Opening.of(shape, span.value(), height, unit) catch _ { continue }
-    design = Design {
-      opening,
-      depth: unit.to_millimeters(depth.value()),
-      stone_count,
-      mortar: unit.to_millimeters(mortar?.value() else 0),
-      notation,
-    }
-
-    stones = ring.cut_stones(design) catch _ { continue }
-    booklet = Booklet.of(design, stones, :a0) catch _ { continue }
-
-    // Drawing thousands of sheets is slow, and test/largest.sh does it.
-    if booklet.page_count() <= 100 {
-      expect booklet.pdf().count("/Type /Page ") == booklet.page_count()
-    }
-  }
+test "page 1 numbers a wide keystone that's shallow at the crown" {
+  design = Design { ..arch(:pointed, 1800, 1800, 215, 9, 10), key_width: 800.0, key_depth: 40.0 }
+  file = Booklet.of(design, ring.cut_stones(design), :a4).pdf()
+  first_page = file.cut_text("endstream").0
+  for position in 1..=9 { expect first_page.count("({position})") == 1 }
 }
 
-type SideStones = Int where 1 <= it <= 3
-
-// The width is measured from nothing or from the span, since both ends are hard on the arithmetic.
-test "a keystone of any proportions is drawn or refused, without a crash" (
-  span: AnyNumber,
-  rise: AnyNumber,
-  depth: AnyNumber,
-  mortar: AnyNumber?,
-  width: AnyNumber,
-  key_depth: AnyNumber,
-  per_side: SideStones,
-  notation: Notation,
-) {
-  unit = notation.unit
-  for shape in Shape.all {
-    height: Exact? = if shape == :semicircular { none } else { rise.value() }
-    opening = Opening.of(shape, span.value(), height, unit) catch _ { continue }
-    for key_width in [none, Length.of(width.value()), Length.of(span.value() - width.value())] {
-      var design = Design {
-        opening,
-        depth: unit.to_millimeters(depth.value()),
-        stone_count: 2 * per_side + 1,
-        mortar: unit.to_millimeters(mortar?.value() else 0),
-        notation,
-        key_width: key_width.map(length => unit.to_millimeters(length)),
-      }
-
-      _ = ring.cut_stones(design) catch _ { continue }
-      for flat_top in [none, ring.least_key_depth(design), unit.to_millimeters(key_depth.value())] {
-        design.key_depth = flat_top
-        stones = ring.cut_stones(design) catch _ { continue }
-        booklet = Booklet.of(design, stones, :a0) catch _ { continue }
-        if booklet.page_count() <= 30 {
-          expect booklet.pdf().count("/Type /Page ") == booklet.page_count()
-        }
-      }
-    }
-  }
-}
-
-// The survey panics if it finds a fault, so rounding mustn't look like one. It's worst where the
-// arch is huge or almost a semicircle, and the mortar is as thick as it can be.
-test "an arch on the edge of being refused passes its survey" (
-  half_span: AnyNumber,
-  difference: AnyNumber,
-  depth: AnyNumber,
-  stone_count: FewStones,
-  notation: Notation,
-) {
-  unit = notation.unit
-  half = min(half_span.value(), 500_000)
-  for shape in Shape.all {
-    height = match shape {
-      :semicircular => half
-      :segmental => half - difference.value()
-      :pointed => half + difference.value()
-    }
-
-    rise = Length.of(height) else continue
-    opening = Opening.of(shape, half * 2, rise, unit)
-    var design = Design {
-      opening,
-      depth: unit.to_millimeters(depth.value()),
-      stone_count,
-      mortar: 0.0,
-      notation,
-    }
-
-    var stones = ring.cut_stones(design) catch _ { continue }
-    for halvings in 0..50 {
-      thicker = Design { ..design, mortar: design.mortar + opening.span / 2.0.powi(halvings) }
-      stones = ring.cut_stones(thicker) catch _ { continue }
-      design = thicker
-    }
-
-    booklet = Booklet.of(design, stones, :a0) catch _ { continue }
-    expect booklet.stones.size == stone_count
-  }
+// Returns none if the arch is refused.
+fn booklet_on_a0(design: Design) -> Booklet? {
+  stones = ring.cut_stones(design) catch _ { return none }
+  Booklet.of(design, stones, :a0) catch _ { return none }
 }
 
 // With no mortar, a joint is just as long as the ring is deep. So a depth that's halfway between
@@ -159,8 +55,7 @@ test "a custom keystone and its neighbors are labeled as the list says" (
 }
 
 fn expect_labeled_as_listed(design: Design) {
-  stones = ring.cut_stones(design) catch _ { return }
-  booklet = Booklet.of(design, stones, :a0) catch _ { return }
+  booklet = booklet_on_a0(design) else return
   for run in wording.runs(design) {
     listed = wording.edge_lines(booklet.stones[run.first - 1].edges, design.notation)
     for template in booklet.templates[run.first - 1..run.last] {
@@ -171,8 +66,7 @@ fn expect_labeled_as_listed(design: Design) {
 
 // Each page without its text, or none if the arch is refused.
 fn drawn_lines(design: Design) -> List<Text>? {
-  stones = ring.cut_stones(design) catch _ { return none }
-  booklet = Booklet.of(design, stones, :a0) catch _ { return none }
+  booklet = try booklet_on_a0(design)
   booklet.pdf().split_text("\nendstream").filter_map(page => {
     commands = try page.cut_text("\nstream\n").1
     commands.lines().filter(line => not line.starts_with("BT ")).join("\n")
@@ -188,9 +82,98 @@ test "fractions change nothing but the text" (plain: Sample, keyed: KeyedSample)
 
 expect drawn_lines(arch(:pointed, 1200, 1000, 250, 9, 10))?.size == 10
 
-test "page 1 numbers a wide keystone that's shallow at the crown" {
-  design = Design { ..arch(:pointed, 1800, 1800, 215, 9, 10), key_width: 800.0, key_depth: 40.0 }
-  file = Booklet.of(design, ring.cut_stones(design), :a4).pdf()
-  first_page = file.cut_text("endstream").0
-  for position in 1..=9 { expect first_page.count("({position})") == 1 }
+// A number from 0.000001 to 999999, as likely to be tiny as huge.
+data AnyNumber { digits: Int, zeros: Int } where 1 <= digits <= 999 and 0 <= zeros <= 9
+
+fn AnyNumber.value(self) -> Exact { Exact.units(@digits * 10.pow(@zeros)) }
+
+// A stone of such a size is slow to draw, so these arches have fewer than a Sample does.
+type UpToSix = Int where 1 <= it <= 6
+type UpToThree = Int where 1 <= it <= 3
+
+// What an arch of any proportions needs, besides its opening and its count.
+data ExtremeRing { depth: AnyNumber, mortar: AnyNumber?, notation: Notation }
+
+// Fails if the span and rise can't make the shape. A semicircle ignores the rise.
+fn ExtremeRing.design(self, shape: Shape, span: Length, rise: Length, stone_count: Int) -> Design {
+  unit = @notation.unit
+  Design {
+    opening: Opening.of(shape, span, if shape == :semicircular { none } else { rise }, unit),
+    depth: unit.to_millimeters(@depth.value()),
+    stone_count,
+    mortar: unit.to_millimeters(@mortar?.value() else 0),
+    notation: @notation,
+  }
+}
+
+// Drawing thousands of sheets is slow, and test/largest.sh does it.
+fn expect_drawn_or_refused(design: Design, max_pages: Int) {
+  booklet = booklet_on_a0(design) else return
+  if booklet.page_count() <= max_pages {
+    expect booklet.pdf().count("/Type /Page ") == booklet.page_count()
+  }
+}
+
+test "an arch of any proportions is drawn or refused, without a crash" (
+  span: AnyNumber,
+  rise: AnyNumber,
+  extreme: ExtremeRing,
+  stone_count: UpToSix,
+) {
+  for shape in Shape.all {
+    design = extreme.design(shape, span.value(), rise.value(), stone_count) catch _ { continue }
+    expect_drawn_or_refused(design, max_pages: 100)
+  }
+}
+
+// The width is measured from nothing or from the span, since both ends are hard on the arithmetic.
+test "a keystone of any proportions is drawn or refused, without a crash" (
+  span: AnyNumber,
+  rise: AnyNumber,
+  extreme: ExtremeRing,
+  width: AnyNumber,
+  key_depth: AnyNumber,
+  per_side: UpToThree,
+) {
+  unit = extreme.notation.unit
+  for shape in Shape.all {
+    plain = extreme.design(shape, span.value(), rise.value(), 2 * per_side + 1) catch _ { continue }
+    for key_width in [none, Length.of(width.value()), Length.of(span.value() - width.value())] {
+      design = Design { ..plain, key_width: key_width.map(length => unit.to_millimeters(length)) }
+      _ = ring.cut_stones(design) catch _ { continue }
+      for flat_top in [none, ring.least_key_depth(design), unit.to_millimeters(key_depth.value())] {
+        expect_drawn_or_refused(Design { ..design, key_depth: flat_top }, max_pages: 30)
+      }
+    }
+  }
+}
+
+// The survey panics if it finds a fault, so rounding mustn't look like one. It's worst where the
+// arch is huge or almost a semicircle, and the mortar is as thick as it can be.
+test "an arch on the edge of being refused passes its survey" (
+  half_span: AnyNumber,
+  difference: AnyNumber,
+  extreme: ExtremeRing,
+  stone_count: UpToSix,
+) {
+  half = min(half_span.value(), 500_000)
+  for shape in Shape.all {
+    height = match shape {
+      :semicircular => half
+      :segmental => half - difference.value()
+      :pointed => half + difference.value()
+    }
+
+    rise = Length.of(height) else continue
+    var design = Design { ..extreme.design(shape, half * 2, rise, stone_count), mortar: 0.0 }
+    var stones = ring.cut_stones(design) catch _ { continue }
+    for halvings in 0..50 {
+      mortar = design.mortar + design.opening.span / 2.0.powi(halvings)
+      stones = ring.cut_stones(Design { ..design, mortar }) catch _ { continue }
+      design.mortar = mortar
+    }
+
+    booklet = Booklet.of(design, stones, :a0) catch _ { continue }
+    expect booklet.stones.size == stone_count
+  }
 }

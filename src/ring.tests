@@ -113,7 +113,7 @@ fn has_room(design: Design, position: Int) -> Bool {
   next.x > left.x and (next - left).length() >= 0.1 - 1e-6
 }
 
-// The first of the ticket's refusals that applies to a keystone, given that the count is right.
+// The keystone's first refusal in the order that NOTES.md gives, if the count is right.
 fn keystone_problem(design: Design) -> KeystoneProblem? {
   if design.key_width is some(width) {
     // Thick mortar can put the keystone's joint below the springing, which `has_room` can't see.
@@ -169,34 +169,6 @@ test "the stones keep the opening and leave even joints, unless one has no room"
   expect_true_to_the_spec(sample.design())
 }
 
-test "a custom keystone is as asked, and keeps the opening and the joints" (sample: KeyedSample) {
-  expect_true_to_the_spec(sample.design())
-}
-
-test "everyday arches with a narrow or a wide keystone, flat-topped or not" {
-  stones = each(3, 9)
-  plain = each(
-    arch(:semicircular, 1200, 600, 250, stones, 10),
-    arch(:segmental, 1200, 200, 250, stones, 10),
-    arch(:pointed, 1200, 1000, 250, stones, 10),
-  )
-  design = Design {
-    ..plain,
-    key_width: each(0.2, 5.0, 260.0, 1100.0),
-    key_depth: each(none, 250.0, 900.0),
-  }
-
-  expect cut_stones(design).size == stones
-  expect_true_to_the_spec(design)
-}
-
-// Near the end of a semicircle, an error in the last place of the radius moves a corner a long way.
-test "a keystone as wide as the span is too wide, however large the arch" {
-  opening = Opening.of(:semicircular, Exact(each(999_980..=1_000_000)), none, :inch)
-  design = Design { opening, depth: 250.0, stone_count: 3, mortar: 0.0, notation: :inch }
-  expect cut_stones(Design { ..design, key_width: opening.span }) fails :too_wide
-}
-
 test "everyday arches" {
   stones = each(1..=12)
   design = each(
@@ -250,6 +222,34 @@ test "a stone is lost as soon as its inner edge is under 0.1 mm, and it's the on
 
   expect_true_to_the_spec(last_good)
   expect_true_to_the_spec(design)
+}
+
+test "a custom keystone is as asked, and keeps the opening and the joints" (sample: KeyedSample) {
+  expect_true_to_the_spec(sample.design())
+}
+
+test "everyday arches with a narrow or a wide keystone, flat-topped or not" {
+  stones = each(3, 9)
+  plain = each(
+    arch(:semicircular, 1200, 600, 250, stones, 10),
+    arch(:segmental, 1200, 200, 250, stones, 10),
+    arch(:pointed, 1200, 1000, 250, stones, 10),
+  )
+  design = Design {
+    ..plain,
+    key_width: each(0.2, 5.0, 260.0, 1100.0),
+    key_depth: each(none, 250.0, 900.0),
+  }
+
+  expect cut_stones(design).size == stones
+  expect_true_to_the_spec(design)
+}
+
+// Near the end of a semicircle, an error in the last place of the radius moves a corner a long way.
+test "a keystone as wide as the span is too wide, however large the arch" {
+  opening = Opening.of(:semicircular, Exact(each(999_980..=1_000_000)), none, :inch)
+  design = Design { opening, depth: 250.0, stone_count: 3, mortar: 0.0, notation: :inch }
+  expect cut_stones(Design { ..design, key_width: opening.span }) fails :too_wide
 }
 
 // The joint rises 4 in 5, so the neighbor's outer corner is 750 * 4 / 5 above the center.
