@@ -7,7 +7,7 @@ import ./booklet { Booklet }
 import ./design { Design, Opening, Shape, StoneCount }
 import ./paper { Paper }
 import ./refusals
-import ./ring { KeystoneProblem, LostStone }
+import ./ring
 import ./typed { TypedLength, TypedThickness }
 import ./units { Notation, Unit }
 
@@ -140,11 +140,8 @@ fn main() -> u8 {
     key_depth: options.key_depth.map(depth => unit.to_millimeters(depth.value)),
   }
 
-  stones = ring.cut_stones(design) catch e {
-    return refuse(match e {
-      LostStone(lost) => refusals.lost_stone(lost, design)
-      KeystoneProblem(problem) => refusals.wrong_keystone(problem, design)
-    })
+  stones = ring.cut_stones(design) catch problem {
+    return refuse(refusals.cannot_cut(problem, design))
   }
 
   booklet = Booklet.of(design, stones, options.paper) catch excess {

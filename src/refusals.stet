@@ -1,7 +1,7 @@
 // Tells the mason why an arch can't be drawn, and what would work.
 import ./booklet { TooManySheets, max_sheets }
 import ./design { Design, Shape, ShapeProblem }
-import ./ring { KeystoneProblem, LostStone }
+import ./ring { CuttingProblem }
 import ./units { Exact, Length, Notation }
 
 pub fn wrong_shape(problem: ShapeProblem, shape: Shape, span: Length, notation: Notation) -> Text {
@@ -22,32 +22,34 @@ pub fn too_many_sheets(excess: TooManySheets) -> Text {
 
 const too_small = "even with no mortar, a stone would have an edge under 0.1 mm. Use fewer stones, or check the lengths and their --unit"
 
-pub fn wrong_keystone(problem: KeystoneProblem, design: Design) -> Text {
+pub fn cannot_cut(problem: CuttingProblem, design: Design) -> Text {
+  // The width isn't to blame if no other would work, and the plain arch is refused too.
+  if problem is :key_too_wide | :key_too_narrow and no_width_works(design) {
+    plain = design.with_plain_keystone()
+    _ = ring.cut_stones(plain) catch plain_problem { return cannot_cut(plain_problem, plain) }
+  }
+
   match problem {
     :wrong_count => "a keystone needs an odd number of stones, 3 or more"
-    :too_wide => no_width_works(design) else wide_keystone(design)
-    :too_narrow => no_width_works(design) else too_small
-    :too_shallow =>
-      "the keystone has to be at least {design.notation.rounded(shallowest_keystone(design))} deep"
+    :lost_stone(position) => lost_stone(position, design)
+    :key_too_wide => key_too_wide(design)
+    :key_too_narrow => too_small
+    :key_too_shallow => key_too_shallow(design)
   }
 }
 
-// The plain arch's refusal, if even the widest keystone that can be typed has no inner edge.
-fn no_width_works(design: Design) -> Text? {
-  if ring.leaves_keystone(design, widest_keystone(design, Exact.units(1))) { return none }
-
-  plain = design.with_plain_keystone()
-  _ = ring.cut_stones(plain) catch e {
-    LostStone(lost) = e else panic("only a custom keystone has a problem")
-    return lost_stone(lost, plain)
-  }
-
-  none
+// Whether even the widest keystone that can be typed has no inner edge.
+fn no_width_works(design: Design) -> Bool {
+  not ring.leaves_keystone(design, widest_keystone(design, Exact.units(1)))
 }
 
-fn wide_keystone(design: Design) -> Text {
+fn key_too_wide(design: Design) -> Text {
   widest = design.notation.rounded(widest_keystone(design, design.notation.last_place()))
   "the keystone would swallow the other stones. It can be at most {widest} wide"
+}
+
+fn key_too_shallow(design: Design) -> Text {
+  "the keystone has to be at least {design.notation.rounded(shallowest_keystone(design))} deep"
 }
 
 // The widest multiple of `step` that leaves the other stones enough, or 0 if none does.
@@ -70,20 +72,20 @@ fn shallowest_keystone(design: Design) -> F64 {
 // Rule 8: a mason who tries a suggestion doesn't get that refusal again.
 pub proof fn suggested_depth_is_enough(design: Design) {
   spec retry = Design { ..design, key_depth: shallowest_keystone(design) }
-  claim not (ring.cut_stones(retry) fails KeystoneProblem.too_shallow)
+  claim not (ring.cut_stones(retry) fails CuttingProblem.key_too_shallow)
 }
 
 pub proof fn suggested_width_leaves_room(design: Design) {
   spec widest = widest_keystone(design, design.notation.last_place())
   spec retry = Design { ..design, key_width: widest }
-  claim widest == 0.0 or not (ring.cut_stones(retry) fails KeystoneProblem.too_wide)
+  claim widest == 0.0 or not (ring.cut_stones(retry) fails CuttingProblem.key_too_wide)
 }
 
-pub fn lost_stone(lost: LostStone, design: Design) -> Text {
+fn lost_stone(position: Int, design: Design) -> Text {
   if not fits(design, 0.0) { return too_small }
 
   notation = design.notation
-  problem = "{notation.in_full(design.mortar)} of mortar would swallow stone {lost.position}, leaving no inner edge to cut"
+  problem = "{notation.in_full(design.mortar)} of mortar would swallow stone {position}, leaving no inner edge to cut"
   "{problem}. With this many stones, the mortar can be at most {notation.rounded(thickest_mortar(design))}"
 }
 

@@ -19,7 +19,7 @@ fn number_after(words: Str, reason: Str, notation: Notation) -> Exact {
 }
 
 fn suggested_mortar(design: Design) -> Exact {
-  number_after("at most ", lost_stone(LostStone { position: 1 }, design), design.notation)
+  number_after("at most ", cannot_cut(:lost_stone(1), design), design.notation)
 }
 
 test "the suggested mortar fits, and the next thickness doesn't" (sample: Sample) {
@@ -44,13 +44,7 @@ test "the suggestion is the same however far over the limit the mortar was" {
 }
 
 fn refusal(design: Design) -> Text? {
-  _ = ring.cut_stones(design) catch e {
-    return match e {
-      LostStone(lost) => lost_stone(lost, design)
-      KeystoneProblem(problem) => wrong_keystone(problem, design)
-    }
-  }
-
+  _ = ring.cut_stones(design) catch problem { return cannot_cut(problem, design) }
   none
 }
 
@@ -63,7 +57,7 @@ test "the suggested width works, and the next one doesn't" (
   notation: Notation,
 ) {
   design = with_width(Design { ..sample.design(), notation, key_depth: none }, 1_000_000)
-  reason = wrong_keystone(:too_wide, design)
+  reason = cannot_cut(:key_too_wide, design)
   if not reason.starts_with("the keystone") {
     // No width works, so the arch is refused as it is with neither option.
     expect refusal(design.with_plain_keystone()) == reason
@@ -72,7 +66,7 @@ test "the suggested width works, and the next one doesn't" (
   }
 
   widest = number_after("at most ", reason, notation)
-  expect ring.cut_stones(with_width(design, widest + last_digit(notation))) fails :too_wide
+  expect ring.cut_stones(with_width(design, widest + last_digit(notation))) fails :key_too_wide
   expect widest == 0 or ring.leaves_side_stones(design, notation.unit.to_millimeters(widest))
 
   // A narrower keystone may have no inner edge of its own.
@@ -86,19 +80,19 @@ test "the suggested width works, and the next one doesn't" (
 // keystone.
 test "a width is suggested if one works, even though the plain arch is refused" {
   plain = Design { ..arch(:pointed, 400, 400, 100, 21, 0), mortar: 43.98 }
-  expect ring.cut_stones(plain) fails LostStone { position: 11 }
-  widest = number_after("at most ", wrong_keystone(:too_wide, with_width(plain, 50)), :mm)
+  expect ring.cut_stones(plain) fails :lost_stone(11)
+  widest = number_after("at most ", cannot_cut(:key_too_wide, with_width(plain, 50)), :mm)
   expect ring.cut_stones(with_width(plain, widest)) succeeds
 }
 
 test "the widest keystone is rounded down even where that leaves nothing" {
   opening = Opening.of(:pointed, 0.05, 1000, :mm)
   design = Design { opening, depth: 1.0, stone_count: 3, mortar: 0.0, notation: :mm }
-  expect wrong_keystone(:too_wide, with_width(design, 1)).ends_with("at most 0.0 mm wide")
+  expect cannot_cut(:key_too_wide, with_width(design, 1)).ends_with("at most 0.0 mm wide")
   expect ring.cut_stones(with_width(design, 0.04)) succeeds
 
   in_fractions = with_width(Design { ..design, notation: :fractions }, 1)
-  expect wrong_keystone(:too_wide, in_fractions).ends_with("at most 0 in wide")
+  expect cannot_cut(:key_too_wide, in_fractions).ends_with("at most 0 in wide")
 }
 
 fn with_depth(design: Design, depth: Exact) -> Design {
@@ -113,9 +107,9 @@ test "the suggested depth works, and the one before doesn't" (
   _ = ring.cut_stones(design) catch _ { return }
 
   least =
-    number_after("at least ", wrong_keystone(:too_shallow, with_depth(design, 0.001)), notation)
+    number_after("at least ", cannot_cut(:key_too_shallow, with_depth(design, 0.001)), notation)
   expect ring.cut_stones(with_depth(design, least)) succeeds
-  expect ring.cut_stones(with_depth(design, least - last_digit(notation))) fails :too_shallow
+  expect ring.cut_stones(with_depth(design, least - last_digit(notation))) fails :key_too_shallow
 }
 
 // The joint rises 4 in 5, so the neighbor's outer corner is a whole number above the crown.
@@ -123,12 +117,12 @@ test "a least depth that a label can show isn't rounded up any further" {
   scale = each(1..=40)
   plain = arch(:semicircular, 10 * scale, 5 * scale, 5 * scale, 3, 0)
   design = with_depth(with_width(plain, Exact(6 * scale)), 0.1)
-  expect number_after("at least ", wrong_keystone(:too_shallow, design), :mm) == Exact(3 * scale)
+  expect number_after("at least ", cannot_cut(:key_too_shallow, design), :mm) == Exact(3 * scale)
 }
 
 test "a width that's too small isn't blamed if no other would work" {
   plain = arch(:pointed, 2, 3, 1, 3, 2)
-  expect ring.cut_stones(with_width(plain, 0.02)) fails :too_narrow
+  expect ring.cut_stones(with_width(plain, 0.02)) fails :key_too_narrow
   expect refusal(with_width(plain, 0.02)) == refusal(plain)
   expect refusal(plain) is some(reason) and reason.starts_with("2 mm of mortar would swallow")
 }

@@ -15,25 +15,28 @@ import ./design { Design }
 import ./plane { Curve, point }
 import ./stone { Edge, Stone }
 
-// The mortar leaves nothing of this stone's inner edge, or an edge is too short to cut anyway.
-pub data LostStone { position: Int }
-
-pub type KeystoneProblem = wrong_count | too_wide | too_narrow | too_shallow
+// Why the stones can't be cut. NOTES.md gives the order in which these apply.
+pub type CuttingProblem =
+  | wrong_count                // A custom keystone needs an odd count, 3 or more.
+  | lost_stone(position: Int)  // The mortar swallows it, or an edge is too short to cut anyway.
+  | key_too_wide
+  | key_too_narrow
+  | key_too_shallow
 
 // Returns the stones where they stand in the arch, from left to right. Positions count from 1.
 pub fn cut_stones(design: Design) -> List<Stone> {
   claim if succeeds { result.size == design.stone_count }
 
   // A custom keystone is refused for the count first, and for nothing that wasn't asked for.
-  claim (fails KeystoneProblem.wrong_count)
+  claim (fails CuttingProblem.wrong_count)
     == ((design.key_width is not none or design.key_depth is not none)
       and not (design.stone_count >= 3 and design.stone_count % 2 == 1))
-  claim if fails KeystoneProblem.too_narrow { design.has_custom_keystone() }
-  claim if fails KeystoneProblem.too_wide {
+  claim if fails CuttingProblem.key_too_narrow { design.has_custom_keystone() }
+  claim if fails CuttingProblem.key_too_wide {
     design.key_width is some(width) and not leaves_side_stones(design, width)
   }
 
-  claim if fails KeystoneProblem.too_shallow {
+  claim if fails CuttingProblem.key_too_shallow {
     design.key_depth is some(depth) and depth < least_key_depth(design)
   }
 
@@ -42,28 +45,28 @@ pub fn cut_stones(design: Design) -> List<Stone> {
 
   count = design.stone_count
   if design.has_custom_keystone() and (count % 2 == 0 or count == 1) {
-    fail KeystoneProblem.wrong_count
+    fail CuttingProblem.wrong_count
   }
 
   if design.key_width is some(width) {
-    if not leaves_side_stones(design, width) { fail KeystoneProblem.too_wide }
-    if not leaves_keystone(design, width) { fail KeystoneProblem.too_narrow }
+    if not leaves_side_stones(design, width) { fail CuttingProblem.key_too_wide }
+    if not leaves_keystone(design, width) { fail CuttingProblem.key_too_narrow }
   }
 
   ring = Ring.of(design) else panic("the keystone fits")
   var stones = List<Stone>()
   for index in 0..count {
     position = index + 1
-    stones.push(ring.cut(position) else fail LostStone { position })
+    stones.push(ring.cut(position) else fail CuttingProblem.lost_stone(position))
   }
 
   if design.key_depth is some(depth) {
-    if depth < least_key_depth(design) { fail KeystoneProblem.too_shallow }
+    if depth < least_key_depth(design) { fail CuttingProblem.key_too_shallow }
 
     // On a very flat arch, rounding can lose the top of a keystone that only just has an inner
     // edge.
     edit keystone = stones[design.key_position() - 1]
-    keystone = Stone.of(ring.with_flat_top(keystone, depth)) else fail KeystoneProblem.too_narrow
+    keystone = Stone.of(ring.with_flat_top(keystone, depth)) else fail CuttingProblem.key_too_narrow
   }
 
   stones

@@ -114,15 +114,15 @@ fn has_room(design: Design, position: Int) -> Bool {
 }
 
 // The keystone's first refusal in the order that NOTES.md gives, if the count is right.
-fn keystone_problem(design: Design) -> KeystoneProblem? {
+fn keystone_problem(design: Design) -> CuttingProblem? {
   if design.key_width is some(width) {
     // Thick mortar can put the keystone's joint below the springing, which `has_room` can't see.
     are_in_order = center_line(design, 1).direction.cross(center_line(design, 0).direction) > 0.0
     if width >= design.opening.span or not (are_in_order and has_room(design, 1)) {
-      return :too_wide
+      return :key_too_wide
     }
 
-    if not has_room(design, design.stone_count / 2 + 1) { return :too_narrow }
+    if not has_room(design, design.stone_count / 2 + 1) { return :key_too_narrow }
   }
 
   if design.key_depth is some(depth) {
@@ -133,7 +133,7 @@ fn keystone_problem(design: Design) -> KeystoneProblem? {
       - (radius * radius - half * half).sqrt()
     height = design.opening.rise + depth - inner_corner(design, joint, -half).y
     if depth < 0.1 or height / center_line(design, joint).direction.y < neighbors - tolerance {
-      return :too_shallow
+      return :key_too_shallow
     }
   }
 
@@ -141,10 +141,11 @@ fn keystone_problem(design: Design) -> KeystoneProblem? {
 }
 
 fn expect_true_to_the_spec(design: Design) {
-  stones = cut_stones(design) catch e {
-    match e {
-      LostStone(lost) => expect design.key_width is none and not has_room(design, lost.position)
-      KeystoneProblem(problem) => expect keystone_problem(design) == problem
+  stones = cut_stones(design) catch problem {
+    if problem is :lost_stone(position) {
+      expect design.key_width is none and not has_room(design, position)
+    } else {
+      expect keystone_problem(design) == problem
     }
 
     return
@@ -196,7 +197,7 @@ test "mortar as thick as the inner chord swallows the stone" {
   // Each of three stones has a chord as long as the radius.
   expect cut_stones(arch(:semicircular, 200, 100, 50, 3, 99)).size == 3
   mortar = each(100, 101, 200, 201, 5000)
-  expect cut_stones(arch(:semicircular, 200, 100, 50, 3, mortar)) fails LostStone { position: 1 }
+  expect cut_stones(arch(:semicircular, 200, 100, 50, 3, mortar)) fails :lost_stone(1)
 }
 
 test "a pointed keystone's point is the crown" {
@@ -208,7 +209,7 @@ test "a pointed keystone's point is the crown" {
 
 test "the upright joint can swallow the top stones of a steep arch, and no others" {
   expect cut_stones(arch(:pointed, 200, 1000, 100, 21, 40)).size == 21
-  expect cut_stones(arch(:pointed, 200, 1000, 100, 20, 40)) fails LostStone { position: 10 }
+  expect cut_stones(arch(:pointed, 200, 1000, 100, 20, 40)) fails :lost_stone(10)
 }
 
 test "a stone is lost as soon as its inner edge is under 0.1 mm, and it's the one that's named" {
@@ -249,7 +250,7 @@ test "everyday arches with a narrow or a wide keystone, flat-topped or not" {
 test "a keystone as wide as the span is too wide, however large the arch" {
   opening = Opening.of(:semicircular, Exact(each(999_980..=1_000_000)), none, :inch)
   design = Design { opening, depth: 250.0, stone_count: 3, mortar: 0.0, notation: :inch }
-  expect cut_stones(Design { ..design, key_width: opening.span }) fails :too_wide
+  expect cut_stones(Design { ..design, key_width: opening.span }) fails :key_too_wide
 }
 
 // The joint rises 4 in 5, so the neighbor's outer corner is 750 * 4 / 5 above the center.
@@ -257,12 +258,12 @@ test "a keystone's joints may be exactly as long as its neighbors'" {
   design = Design { ..arch(:semicircular, 1000, 500, 250, 5, 0), key_width: 600.0 }
   keystone = cut_stones(Design { ..design, key_depth: 100.0 })[2]
   expect keystone.length_of(:left_joint).is_near(250.0, tolerance)
-  expect cut_stones(Design { ..design, key_depth: 99.999999 }) fails :too_shallow
+  expect cut_stones(Design { ..design, key_depth: 99.999999 }) fails :key_too_shallow
 }
 
 test "mortar that's as thick as the span leaves no room beside a keystone" {
   design = Design { ..arch(:semicircular, 2, 1, 1, 3, 2), key_width: 0.02 }
-  expect cut_stones(design) fails :too_wide
+  expect cut_stones(design) fails :key_too_wide
   expect_true_to_the_spec(design)
 }
 
@@ -270,7 +271,7 @@ test "a keystone whose flat top is a hair under 0.1 mm is too narrow" {
   opening = Opening.of(:segmental, 999_989, 0.000001, :mm)
   design = Design { opening, depth: 100.0, stone_count: 3, mortar: 0.0, notation: :mm }
   key_width = design.notation.unit.to_millimeters(0.099999)
-  expect cut_stones(Design { ..design, key_width, key_depth: 200.0 }) fails :too_narrow
+  expect cut_stones(Design { ..design, key_width, key_depth: 200.0 }) fails :key_too_narrow
 }
 
 test "a flat top is true even where its joints are almost level, and 20 km long" {
