@@ -1,5 +1,5 @@
 import ./design { Opening, Shape }
-import ./ring
+import ./ring { Ring }
 import ./samples { KeyedSample, Sample, arch }
 import ./units { Exact, Length, Notation }
 
@@ -141,7 +141,8 @@ test "a keystone of any proportions is drawn or refused, without a crash" (
     for key_width in [none, Length.of(width.value()), Length.of(span.value() - width.value())] {
       design = Design { ..plain, key_width: key_width.map(length => unit.to_millimeters(length)) }
       _ = ring.cut_stones(design) catch _ { continue }
-      for flat_top in [none, ring.least_key_depth(design), unit.to_millimeters(key_depth.value())] {
+      least = (Ring.of(design, design.key_width) else panic("it was cut")).least_key_depth()
+      for flat_top in [none, least, unit.to_millimeters(key_depth.value())] {
         expect_drawn_or_refused(Design { ..design, key_depth: flat_top }, max_pages: 30)
       }
     }

@@ -1,7 +1,7 @@
 // Tells the mason why an arch can't be drawn, and what would work.
 import ./booklet { TooManySheets, max_sheets }
 import ./design { Design, Shape, ShapeProblem }
-import ./ring { CuttingProblem }
+import ./ring { CuttingProblem, Ring }
 import ./units { Exact, Length, Notation }
 
 pub fn wrong_shape(problem: ShapeProblem, shape: Shape, span: Length, notation: Notation) -> Text {
@@ -40,7 +40,8 @@ pub fn cannot_cut(problem: CuttingProblem, design: Design) -> Text {
 
 // Whether even the widest keystone that can be typed has no inner edge.
 fn no_width_works(design: Design) -> Bool {
-  not ring.leaves_keystone(design, widest_keystone(design, Exact.units(1)))
+  widest = Ring.of(design, widest_keystone(design, Exact.units(1))) else return true
+  not widest.has_keystone()
 }
 
 fn key_too_wide(design: Design) -> Text {
@@ -54,19 +55,24 @@ fn key_too_shallow(design: Design) -> Text {
 
 // The widest multiple of `step` that leaves the other stones enough, or 0 if none does.
 fn widest_keystone(design: Design, step: Exact) -> F64 {
-  claim result == 0.0 or ring.leaves_side_stones(design, result)
+  claim result == 0.0 or leaves_side_stones(design, result)
 
   unit = design.notation.unit
   too_wide = Exact(1_000_000).units / step.units  // No span is wider.
   steps = last_that_fits(too_wide, count => {
-    ring.leaves_side_stones(design, unit.to_millimeters(step * count))
+    leaves_side_stones(design, unit.to_millimeters(step * count))
   })
 
   unit.to_millimeters(step * steps)
 }
 
+fn leaves_side_stones(design: Design, key_width: F64) -> Bool {
+  Ring.of(design, key_width) is some(tried) and tried.has_side_stones()
+}
+
 fn shallowest_keystone(design: Design) -> F64 {
-  design.notation.unit.to_millimeters(design.notation.round_up(ring.least_key_depth(design)))
+  least = (Ring.of(design, design.key_width) else panic("the keystone fits")).least_key_depth()
+  design.notation.unit.to_millimeters(design.notation.round_up(least))
 }
 
 // Rule 8: a mason who tries a suggestion doesn't get that refusal again.

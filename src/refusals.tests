@@ -67,7 +67,7 @@ test "the suggested width works, and the next one doesn't" (
 
   widest = number_after("at most ", reason, notation)
   expect ring.cut_stones(with_width(design, widest + last_digit(notation))) fails :key_too_wide
-  expect widest == 0 or ring.leaves_side_stones(design, notation.unit.to_millimeters(widest))
+  expect widest == 0 or leaves_side_stones(design, notation.unit.to_millimeters(widest))
 
   // A narrower keystone may have no inner edge of its own.
   if notation.unit.to_millimeters(widest) >= 0.2 {

@@ -6,12 +6,10 @@
 //
 // A pointed arch's halves meet in a keystone if the count is odd, and otherwise at an upright
 // joint.
-//
-// A keystone with a width of its own fixes the two joints beside it, and the steps are then equal
-// from there down to each springing. One with a depth of its own has a flat top, and the same
-// joints as it would without.
+part keystone
+
 import ./arc { Arc }
-import ./design { Design }
+import ./design { Design, Opening, StoneCount }
 import ./plane { Curve, point }
 import ./stone { Edge, Stone }
 
@@ -33,11 +31,14 @@ pub fn cut_stones(design: Design) -> List<Stone> {
       and not (design.stone_count >= 3 and design.stone_count % 2 == 1))
   claim if fails CuttingProblem.key_too_narrow { design.has_custom_keystone() }
   claim if fails CuttingProblem.key_too_wide {
-    design.key_width is some(width) and not leaves_side_stones(design, width)
+    design.key_width is some(width)
+      and not (Ring.of(design, width) is some(ring) and ring.has_side_stones())
   }
 
   claim if fails CuttingProblem.key_too_shallow {
-    design.key_depth is some(depth) and depth < least_key_depth(design)
+    design.key_depth is some(depth)
+      and Ring.of(design, design.key_width) is some(ring)
+      and depth < ring.least_key_depth()
   }
 
   // No keystone is as wide as the span.
@@ -48,82 +49,60 @@ pub fn cut_stones(design: Design) -> List<Stone> {
     fail CuttingProblem.wrong_count
   }
 
-  if design.key_width is some(width) {
-    if not leaves_side_stones(design, width) { fail CuttingProblem.key_too_wide }
-    if not leaves_keystone(design, width) { fail CuttingProblem.key_too_narrow }
-  }
-
-  ring = Ring.of(design) else panic("the keystone fits")
+  ring = Ring.of(design, design.key_width) else fail CuttingProblem.key_too_wide
   var stones = List<Stone>()
-  for index in 0..count {
-    position = index + 1
-    stones.push(ring.cut(position) else fail CuttingProblem.lost_stone(position))
+  for position in 1..=count {
+    stones.push(ring.cut(position) else fail ring.blame_for(position))
   }
 
-  if design.key_depth is some(depth) {
-    if depth < least_key_depth(design) { fail CuttingProblem.key_too_shallow }
-
-    // On a very flat arch, rounding can lose the top of a keystone that only just has an inner
-    // edge.
-    edit keystone = stones[design.key_position() - 1]
-    keystone = Stone.of(ring.with_flat_top(keystone, depth)) else fail CuttingProblem.key_too_narrow
-  }
-
+  if design.key_depth is some(depth) { ring.flatten_top(edit stones[ring.key_position - 1], depth) }
   stones
 }
 
-// The depth at which the keystone's joints are as long as its neighbors', or 0.1 mm if that's more.
-// It's a hair under, so that rounding can't refuse exactly that depth.
-pub fn least_key_depth(design: Design) -> F64 {
-  ring = Ring.of(Design { ..design, key_depth: none }) else panic("the keystone fits")
-  face = ring.face(design.stone_count / 2, design.mortar / 2.0) else panic("it has been cut")
-  max(ring.arc.point_at(face.outer, design.depth).y - design.opening.rise, 0.1) - 1e-7
+// Where the joints are. It leaves out the keystone's depth, which moves none of them.
+pub type Ring {
+  opening: Opening,
+  arc: Arc,
+  depth: F64,
+  stone_count: StoneCount,
+  half_joint: F64,
+  key_position: Int,
+  key_joint_angle: F64?,  // It's none unless the keystone has a width of its own.
 }
 
-// Whether every other stone can be cut beside a keystone of this width.
-pub fn leaves_side_stones(design: Design, key_width: F64) -> Bool {
-  ring = Ring.of(Design { ..design.with_plain_keystone(), key_width }) else return false
-  for position in 1..=design.stone_count {
-    if position != design.key_position() and ring.cut(position) is none { return false }
+// The width is passed apart from the design, so that a refusal can try others. Returns none if the
+// opening has no place for the corners and joints of a keystone that wide.
+pub fn Ring.of(design: Design, key_width: F64?) -> Ring? {
+  var ring = Ring {
+    opening: design.opening,
+    arc: Arc.of(design.opening),
+    depth: design.depth,
+    stone_count: design.stone_count,
+    half_joint: design.mortar / 2.0,
+    key_position: design.key_position(),
+    key_joint_angle: none,
   }
 
-  true
-}
-
-// Whether a keystone of this width can itself be cut.
-pub fn leaves_keystone(design: Design, key_width: F64) -> Bool {
-  ring = Ring.of(Design { ..design.with_plain_keystone(), key_width }) else return false
-  ring.cut(design.key_position()) is not none
-}
-
-// `key_joint` is the angle of the keystone's right joint, if the keystone has a width of its own.
-type Ring { arc: Arc, design: Design, key_joint: F64? }
-
-// Returns none if the opening has no place for the keystone's corners and joints.
-fn Ring.of(design: Design) -> Ring? {
-  arc = Arc.of(design.opening)
-  width = design.key_width else return Ring { arc, design, key_joint: none }
-  if width >= design.opening.span { return none }
-
-  corner = if design.opening.shape == :pointed {
-    try arc.angle_above(width / 2.0, 0.0)
-  } else {
-    arc.sweep - try arc.angle_across(width / 2.0, 0.0)
-  }
-
-  Ring { arc, design, key_joint: corner - try arc.angle_across(design.mortar / 2.0, 0.0) }
+  if key_width is some(width) { ring.key_joint_angle = try ring.key_joint_angle_for(width) }
+  ring
 }
 
 fn Ring.cut(self, position: Int) -> Stone? { Stone.of(try @stone_at(position)) }
+
+// Why this stone can't be cut. A keystone's own width sets every stone's, so it takes the blame.
+fn Ring.blame_for(self, position: Int) -> CuttingProblem {
+  if @key_joint_angle is none { return :lost_stone(position) }
+  if @has_side_stones() { :key_too_narrow } else { :key_too_wide }
+}
 
 // A stone's joint face, as the angles at which it meets the inner and the outer arc.
 data Face { inner: F64, outer: F64 }
 
 // The angle of a joint's center line. Joint 0 is at the right springing.
 fn Ring.joint_angle(self, joint: Int) -> F64 {
-  count = @design.stone_count
-  key_joint = @key_joint else return 2.0 * @arc.sweep * F64(joint) / F64(count)
-  from_springing = key_joint * F64(min(joint, count - joint)) / F64(count / 2)
+  count = @stone_count
+  key_angle = @key_joint_angle else return 2.0 * @arc.sweep * F64(joint) / F64(count)
+  from_springing = key_angle * F64(min(joint, count - joint)) / F64(@key_joint())
   if 2 * joint < count { from_springing } else { 2.0 * @arc.sweep - from_springing }
 }
 
@@ -131,19 +110,19 @@ fn Ring.joint_angle(self, joint: Int) -> F64 {
 fn Ring.face(self, joint: Int, offset: F64) -> Face? {
   angle = @joint_angle(joint)
   inner = try @arc.angle_across(offset.abs(), 0.0)
-  outer = try @arc.angle_across(offset.abs(), @design.depth)
+  outer = try @arc.angle_across(offset.abs(), @depth)
   Face { inner: angle + inner.copysign(offset), outer: angle + outer.copysign(offset) }
 }
 
 // The upright face that's `x` to the right of a pointed arch's middle.
 fn Ring.upright_face(self, x: F64) -> Face? {
-  Face { inner: try @arc.angle_above(x, 0.0), outer: try @arc.angle_above(x, @design.depth) }
+  Face { inner: try @arc.angle_above(x, 0.0), outer: try @arc.angle_above(x, @depth) }
 }
 
 fn Ring.stone_at(self, position: Int) -> List<Edge>? {
   on_left = position - 1
-  on_right = @design.stone_count - position
-  if @design.opening.shape != :pointed { return @plain_stone(on_right) }
+  on_right = @stone_count - position
+  if @opening.shape != :pointed { return @plain_stone(on_right) }
   if on_left == on_right { return @pointed_keystone(on_right) }
 
   below = min(on_left, on_right)
@@ -156,37 +135,20 @@ fn mirror_image(edges: [Edge]) -> List<Edge> { edges.reversed().map(edge => edge
 
 // The stone between this joint and the upright one.
 fn Ring.stone_beside_point(self, joint: Int) -> List<Edge>? {
-  half_joint = @design.mortar / 2.0
-  @outline(try @face(joint, half_joint), try @upright_face(half_joint))
+  @outline(try @face(joint, @half_joint), try @upright_face(@half_joint))
 }
 
 // The stone from this joint over the point to the matching joint on the left.
 fn Ring.pointed_keystone(self, joint: Int) -> List<Edge>? {
-  half = try @outline(try @face(joint, @design.mortar / 2.0), try @upright_face(0.0))
+  half = try @outline(try @face(joint, @half_joint), try @upright_face(0.0))
   [face, outer, _middle, inner] = half else panic("an outline has four edges")
   right_half = [Edge { ..inner, side: :inner_right }, face, Edge { ..outer, side: :outer_right }]
   right_half + mirror_image(right_half)
 }
 
-// The keystone, with its joint faces run straight on to a level top that's `depth` above the crown.
-fn Ring.with_flat_top(self, keystone: Stone, depth: F64) -> List<Edge> {
-  corner = keystone.curve_on(:right_joint).from
-  outward = @arc.outward_at(@joint_angle(@design.stone_count / 2))
-  level = @design.opening.rise + depth
-  reach = corner.x + (level - corner.y) * outward.x / outward.y
-  face = Edge { side: :right_joint, curve: Curve { from: corner, to: point(reach, level) } }
-  top = Edge { side: :top, curve: Curve { from: point(reach, level), to: point(-reach, level) } }
-  keystone.edges.flat_map(edge => match edge.side {
-    :right_joint => [face, top, face.mirrored()]
-    :inner | :inner_left | :inner_right => [edge]
-    :outer | :outer_left | :outer_right | :top | :left_joint => List<Edge>()
-  })
-}
-
 // The stone between this joint and the next one.
 fn Ring.plain_stone(self, joint: Int) -> List<Edge>? {
-  half_joint = @design.mortar / 2.0
-  @outline(try @face(joint, half_joint), try @face(joint + 1, -half_joint))
+  @outline(try @face(joint, @half_joint), try @face(joint + 1, -@half_joint))
 }
 
 // Returns none if the faces meet before they reach the opening.
@@ -194,8 +156,8 @@ fn Ring.outline(self, right: Face, left: Face) -> List<Edge>? {
   if left.inner <= right.inner { return none }
 
   inner_right = @arc.point_at(right.inner, 0.0)
-  outer_right = @arc.point_at(right.outer, @design.depth)
-  outer_left = @arc.point_at(left.outer, @design.depth)
+  outer_right = @arc.point_at(right.outer, @depth)
+  outer_left = @arc.point_at(left.outer, @depth)
   inner_left = @arc.point_at(left.inner, 0.0)
   outer = Curve { from: outer_right, to: outer_left, sweep: left.outer - right.outer }
   inner = Curve { from: inner_left, to: inner_right, sweep: right.inner - left.inner }
