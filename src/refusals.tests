@@ -1,6 +1,9 @@
+// These also cover suggestions.stet. They read each length from its refusal, as the mason does.
 import ./design { Opening }
 import ./samples { KeyedSample, Sample, arch }
+import ./suggestions { leaves_side_stones, mortar_fits }
 import ./typed { Number }
+import ./units { Exact }
 
 // The last digit of a label in this notation, as NOTES.md gives it.
 table last_digit(notation: Notation) -> Exact {
@@ -25,11 +28,11 @@ fn suggested_mortar(design: Design) -> Exact {
 test "the suggested mortar fits, and the next thickness doesn't" (sample: Sample) {
   for notation in Notation.all {
     design = Design { ..sample.design(), mortar: 10_000.0, notation }
-    if not fits(design, 0.0) { return }
+    if not mortar_fits(design, 0.0) { return }
 
     thickest = suggested_mortar(design)
-    expect fits(design, notation.unit.to_millimeters(thickest))
-    expect not fits(design, notation.unit.to_millimeters(thickest + last_digit(notation)))
+    expect mortar_fits(design, notation.unit.to_millimeters(thickest))
+    expect not mortar_fits(design, notation.unit.to_millimeters(thickest + last_digit(notation)))
   }
 }
 
