@@ -112,7 +112,7 @@ It's also checked that no stone has an edge under 0.1 mm.
   or lower.
 - The wording and order of refusals, and that the mortar they suggest is the thickest that works, in each
   unit and in sixteenths.
-- That typing a fraction gives the same listing and PDF as typing its decimal.
+- That typing a fraction gives the same cutting list and PDF as typing its decimal.
 - How `--fractions` rounds and writes a length, at every sixty-fourth of an inch and a millionth to each side.
 - That `--fractions` changes nothing but text. Generated arches are refused alike, or get the same pages
   with the same lines on them.

@@ -75,8 +75,8 @@ fn Booklet.last_page(self, position: Int) -> Int {
 
 pub fn Booklet.page_count(self) -> Int { @last_page(@templates.size) }
 
-// How to set the arch out, and what to cut.
-pub fn Booklet.notes(self) -> List<Text> {
+// How to set the arch out, and what to cut. It's on page 1, and the command prints it too.
+pub fn Booklet.cutting_list(self) -> List<Text> {
   var lines: List<Text> = ["A {wording.arch_name(@design)}", wording.ring_name(@design)]
   lines += wording.setting_out(@design)
   if @design.has_custom_keystone() {
@@ -98,7 +98,7 @@ pub fn Booklet.notes(self) -> List<Text> {
 
 pub fn Booklet.pdf(self) -> Text {
   var document = Document.new(@paper.size())
-  document.add_page(overview.draw(@design, @stones, @notes(), @paper))
+  document.add_page(overview.draw(@design, @stones, @cutting_list(), @paper))
   for index, template in @templates {
     for page in sheets.draw(@design, index + 1, template, @paper) { document.add_page(page) }
   }

@@ -3,10 +3,10 @@ import ./ring { Ring }
 import ./samples { KeyedSample, Sample, arch }
 import ./units { Exact, Length, Notation }
 
-test "the notes send the mason to the right pages" {
+test "the cutting list sends the mason to the right pages" {
   design = arch(:pointed, 1200, 1000, 250, 9, 10)
   booklet = Booklet.of(design, ring.cut_stones(design), :a4)
-  expect booklet.notes().filter(line => line.starts_with("Stone")) == [
+  expect booklet.cutting_list().filter(line => line.starts_with("Stone")) == [
     "Stones 1 to 4, all alike (pages 2 to 17)",
     "Stone 5 (pages 18 to 23)",
     "Stones 6 to 9, all alike (pages 24 to 39)",

@@ -98,9 +98,9 @@ fn main() -> u8 {
   // the runtime changes the exit code. Nothing does that for standard error.
   claim if result == 0 {
     after io.save(_, _, _) returned _ {
-      any Booklet.notes(_) returned notes {
-        (any Console.print(text) returned _ { text.starts_with(notes.join("\n")) })
-          or any Stderr.write(bytes) returned :done { bytes.starts_with(notes.join("\n")) }
+      any Booklet.cutting_list(_) returned lines {
+        (any Console.print(text) returned _ { text.starts_with(lines.join("\n")) })
+          or any Stderr.write(bytes) returned :done { bytes.starts_with(lines.join("\n")) }
       }
     }
   }
@@ -150,21 +150,21 @@ fn main() -> u8 {
 
   path: Path = if options.out is some(file) { file.path() } else { "arch.pdf" }
 
-  // The listing would spoil a PDF on standard output. If there's no telling, it keeps clear too.
+  // The cutting list would spoil a PDF on standard output. If there's no telling, it keeps clear.
   may_share_output = io.is_same_file(path, standard_output()) catch _ { true }
   io.save(path, booklet.pdf()) catch e { return io.report(3, "archstone: can't write {e}") }
 
   pages = booklet.page_count().with_noun("page", "pages")
   name = options.out?.text() else "arch.pdf"
   receipt = "Wrote {pages} to {name}. Print on {options.paper.name} paper at 100%."
-  notes = booklet.notes().join("\n")
+  cutting_list = booklet.cutting_list().join("\n")
   if not may_share_output {
-    Console.print("{notes}\n\n{receipt}")
+    Console.print("{cutting_list}\n\n{receipt}")
     return 0
   }
 
   // These are the codes that the runtime exits with when standard output is lost.
-  match Stderr.write("{notes}\n\n{system.unquoted_line(receipt)}\n") {
+  match Stderr.write("{cutting_list}\n\n{system.unquoted_line(receipt)}\n") {
     :done => 0
     :failed(:closed) => 141
     :failed(_) => 101

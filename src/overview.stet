@@ -1,4 +1,4 @@
-// The first page: the whole arch in small, above the notes for cutting and setting it.
+// The first page: the whole arch in small, above the cutting list.
 import ./design { Design }
 import ./labels { Label, Room }
 import ./paper { Paper, margin }
@@ -8,7 +8,7 @@ import ./stone { Stone }
 
 const line_height = 4.2
 
-pub fn draw(design: Design, stones: [Stone], notes: [Text], paper: Paper) -> Page {
+pub fn draw(design: Design, stones: [Stone], cutting_list: [Text], paper: Paper) -> Page {
   (left, right, top) = (2.0 * margin, paper.width - 2.0 * margin, paper.height - 2.0 * margin)
   var page = Page.new()
   page.text_within("Overview, not at full size", point(left, top), 6.0, right - left)
@@ -16,13 +16,13 @@ pub fn draw(design: Design, stones: [Stone], notes: [Text], paper: Paper) -> Pag
     "Seen from the front. The dashed lines are the span, on the springing line, and the rise."
   page.text_within(caption, point(left, top - 6.0), 3.0, right - left)
 
-  notes_top = 2.0 * margin + line_height * F64(notes.size - 1)
-  for index, line in notes {
+  list_top = 2.0 * margin + line_height * F64(cutting_list.size - 1)
+  for index, line in cutting_list {
     if line.is_empty() { continue }
-    page.text_within(line, point(left, notes_top - line_height * F64(index)), 3.2, right - left)
+    page.text_within(line, point(left, list_top - line_height * F64(index)), 3.2, right - left)
   }
 
-  area = Rectangle { low: point(left, notes_top + 12.0), high: point(right, top - 14.0) }
+  area = Rectangle { low: point(left, list_top + 12.0), high: point(right, top - 14.0) }
   draw_arch(edit page, design, stones, area)
   page
 }

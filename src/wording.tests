@@ -44,7 +44,7 @@ expect places(3) == ["left springer", "keystone", "right springer"]
 expect places(4)
   == ["left springer", "left side, no. 2 up", "right side, no. 2 up", "right springer"]
 
-test "the setting-out notes of arches with 3-4-5 triangles in them" {
+test "how to set out arches with 3-4-5 triangles in them" {
   expect setting_out(arch(:segmental, 800, 200, 100, 7, 5)) == [
     "Radius: 500.0 mm inner, 600.0 mm outer",
     "Center: 300.0 mm below the middle of the span",

@@ -77,7 +77,7 @@ def check_paper(page, paper):
 
 
 def check_legible(page):
-    """The notes, which are all level, don't run into each other or into the drawing's window."""
+    """The lines of text, which are all level, don't run into each other or into the drawing's window."""
     boxes = [(text.points()[0], text.points()[2], text.words) for text in page.texts if not text.is_clipped]
     boxes += [(*page.window, "the drawing")] if page.window else []
     for (low, high, one), (other_low, other_high, other) in itertools.combinations(boxes, 2):
@@ -86,7 +86,7 @@ def check_legible(page):
 
 
 def check_within_frame(sheet):
-    """However long a sheet's notes are, they're no wider than its frame."""
+    """However long a sheet's lines of text are, they're no wider than its frame."""
     low, high = sheet.window
     for text in sheet.texts:
         is_within = all(low.real - 0.001 < corner.real < high.real + 0.001 for corner in text.points())
@@ -139,10 +139,10 @@ def tape(sheets):
     outline = outline_on(sheets[0])
     taped = {}
     for sheet in sheets:
-        found = re.search(r"row (\d+) of (\d+), column (\d+) of (\d+)", sheet.notes())
+        found = re.search(r"row (\d+) of (\d+), column (\d+) of (\d+)", sheet.wording())
         row, rows, column, columns = map(int, found.groups()) if found else (1, 1, 1, 1)
         assert len(sheets) == rows * columns and divmod(len(taped), columns) == (row - 1, column - 1)
-        assert (JOINING_HELP in sheet.notes()) == (len(sheets) > 1)
+        assert (JOINING_HELP in sheet.wording()) == (len(sheets) > 1)
 
         bottom_left, _, top_right, top_left = frame_of(sheet)
         seams = [((row, column - 1), [top_left, bottom_left], 1), ((row - 1, column), [top_left, top_right], -1j)]
@@ -164,7 +164,7 @@ def tape(sheets):
 
 def check_rulers(sheet, unit_name):
     """There's a ruler each way, as long as the caption says."""
-    stated = length_in(sheet.notes(), "Print at 100%: each ruler is {}$", unit_name)
+    stated = length_in(sheet.wording(), "Print at 100%: each ruler is {}$", unit_name)
     near(stated, 101.6 if unit_name in ("inch", "fractions") else 100, "the rulers' caption", 1e-9)
     lines = [stroke.corners() for stroke in sheet.strokes if not stroke.is_closed and not stroke.is_clipped]
     across, up = [end - start for start, end in lines if abs(end - start) > 5]
@@ -256,36 +256,36 @@ def check_cut_out(sheets, edges, title, unit_name):
             near(on_stone(sheet, ours), on_stone(sheets[0], first), "a label across a seam")
 
 
-def check_centers(notes, shape, radius, depth, left_center, unit_name):
-    near(length_in(notes, "^Radius: {} inner", unit_name), radius, "the inner radius", rounding(unit_name))
-    near(length_in(notes, "^Radius: .*, {} outer$", unit_name), radius + depth, "the outer radius", rounding(unit_name))
+def check_centers(cutting_list, shape, radius, depth, left_center, unit_name):
+    near(length_in(cutting_list, "^Radius: {} inner", unit_name), radius, "the inner radius", rounding(unit_name))
+    near(length_in(cutting_list, "^Radius: .*, {} outer$", unit_name), radius + depth, "the outer radius", rounding(unit_name))
     if shape == "pointed":
-        stated = length_in(notes, "^Centers: on the springing line, each {} past the middle of the span$", unit_name)
+        stated = length_in(cutting_list, "^Centers: on the springing line, each {} past the middle of the span$", unit_name)
     elif shape == "segmental":
-        stated = -1j * length_in(notes, "^Center: {} below the middle of the span$", unit_name)
+        stated = -1j * length_in(cutting_list, "^Center: {} below the middle of the span$", unit_name)
     else:
-        assert "\nCenter: the middle of the span, on the springing line\n" in notes
+        assert "\nCenter: the middle of the span, on the springing line\n" in cutting_list
         stated = 0
     near(stated, left_center, "the center", rounding(unit_name))
 
 
-def read_set_back(notes, outward, unit_name):
+def read_set_back(cutting_list, outward, unit_name):
     """How far page 1 puts a support behind the radius through the span's end. The slope that it
     gives has to be that radius's."""
-    sloping = re.search(r"^Supports: ([\d.]+) degrees from level, ", notes, re.M)
+    sloping = re.search(r"^Supports: ([\d.]+) degrees from level, ", cutting_list, re.M)
     near(float(sloping[1]) if sloping else 0, math.degrees(math.asin(outward.imag)), "the supports' slope", 0.005)
     if sloping:
-        return length_in(notes, "^Supports: .*, {} back from the radius through the span's end$", unit_name)
-    return length_in(notes, "^Supports: level, {} below the springing line$", unit_name)
+        return length_in(cutting_list, "^Supports: .*, {} back from the radius through the span's end$", unit_name)
+    return length_in(cutting_list, "^Supports: level, {} below the springing line$", unit_name)
 
 
-def read_cutting_list(notes, pages):
+def read_entries(cutting_list, pages):
     """Returns the lines that the list has for each stone, having checked where it says to find them."""
     listed = []
     entry = r"^Stones? (\d+)(?: to (\d+), all alike)? \(pages? (\d+)(?: to (\d+))?\)((?:\n  .*)+)"
-    for first, last, first_page, last_page, lines in re.findall(entry, notes, re.M):
+    for first, last, first_page, last_page, lines in re.findall(entry, cutting_list, re.M):
         positions = range(int(first), int(last or first) + 1)
-        numbers = [number for number, page in enumerate(pages[1:], 2) if int(page.notes().split()[1]) in positions]
+        numbers = [number for number, page in enumerate(pages[1:], 2) if int(page.wording().split()[1]) in positions]
         assert numbers == list(range(int(first_page), int(last_page or first_page) + 1))
         assert positions[0] == len(listed) + 1
         listed += [lines] * len(positions)
@@ -294,7 +294,7 @@ def read_cutting_list(notes, pages):
 
 def check_overview(page, span, rise, stones):
     """The overview is the assembled arch in small, with each stone's number on that stone."""
-    assert page.notes().startswith("Overview, not at full size\n")
+    assert page.wording().startswith("Overview, not at full size\n")
     (left, right), (middle, crown) = [stroke.corners() for stroke in page.strokes if stroke.is_dashed]
     scale = (right - left) / span
     near(middle, (left + right) / 2, "the overview's middle")
@@ -307,7 +307,7 @@ def check_overview(page, span, rise, stones):
             near(min(abs(middle + edge[0] * scale - corner) for corner in outline.corners()), 0, "an overview's corner")
         assert all(is_inside(corner, outline.points()) for corner in numbers[position].points())
 
-    # However tall or wide the arch is, it's clear of the notes above and below it.
+    # However tall or wide the arch is, it's clear of the text above and below it.
     heights = [point.imag for outline in outlines for point in outline.points()]
     for text in page.texts:
         low, _, high, _ = text.points()
@@ -368,7 +368,7 @@ def check_flat_tops(count):
     assert len(set(found)) == 6, "each shape should have been numbered in both places"
 
 
-def check_keystone(notes, laid, rise, key_width, key_depth, unit_name):
+def check_keystone(cutting_list, laid, rise, key_width, key_depth, unit_name):
     """The keystone, as it's laid, has the width and depth that were asked for, and just fits its block."""
     size = UNITS[unit_name][1]
     left, right = laid["left joint"][-1], laid["right joint"][0]
@@ -383,7 +383,7 @@ def check_keystone(notes, laid, rise, key_width, key_depth, unit_name):
 
     points = [point for edge in laid.values() for point in edge]
     across, up = [point.real for point in points], [point.imag for point in points]
-    line = re.search(r"^Supports: .*\n(Keystone: .*)", notes, re.M)[1]
+    line = re.search(r"^Supports: .*\n(Keystone: .*)", cutting_list, re.M)[1]
     slack = rounding(unit_name)
     near(length_in(line, "^Keystone: {} wide at the opening, ", unit_name), abs(right - left), "its width", slack)
     for pattern, places in ((", from a block {} wide ", across), (" wide and {} high$", up)):
@@ -410,16 +410,16 @@ def check(shape, span, rise, depth, count, mortar, unit_name="mm", paper="a4", k
     for page in pages:
         check_paper(page, paper)
         check_legible(page)
-    notes = pages[0].notes()
-    *listing, receipt = filter(None, printed.splitlines())
-    assert listing[:2] == [f"A {arch_name}", ring_name] and "\n".join(listing) in notes
+    cutting_list = pages[0].wording()
+    *lines, receipt = filter(None, printed.splitlines())
+    assert lines[:2] == [f"A {arch_name}", ring_name] and "\n".join(lines) in cutting_list
     assert receipt == f"Wrote {len(pages)} pages to arch.pdf. Print on {paper} paper at 100%."
-    cutting_list = read_cutting_list(notes, pages)
-    assert len(cutting_list) == count
+    entries = read_entries(cutting_list, pages)
+    assert len(entries) == count
 
     radius = span / 4 + rise**2 / span if shape == "pointed" else span**2 / (8 * rise) + rise / 2
     left_center = complex(radius - span / 2, 0) if shape == "pointed" else complex(0, rise - radius)
-    check_centers(notes, shape, radius, depth, left_center, unit_name)
+    check_centers(cutting_list, shape, radius, depth, left_center, unit_name)
 
     def center_for(point):
         return left_center if point.real < 0 else -left_center.conjugate()
@@ -428,20 +428,20 @@ def check(shape, span, rise, depth, count, mortar, unit_name="mm", paper="a4", k
     # is one joint's thickness from the support, which is where page 1 says, and its corner is on the
     # curve. Each of the others is one joint's thickness from the stone before it.
     outward = unit(-span / 2 - left_center)
-    lift = mortar - read_set_back(notes, outward, unit_name)
+    lift = mortar - read_set_back(cutting_list, outward, unit_name)
     corner = first_corner = left_center + outward * complex(math.sqrt(radius**2 - lift**2), -lift)
     first_outward = outward
     stones = []
     for position in range(1, count + 1):
-        sheets = [page for page in pages if page.notes().startswith(f"Stone {position} of {count}:")]
+        sheets = [page for page in pages if page.wording().startswith(f"Stone {position} of {count}:")]
         edges = name_edges(tape(sheets))
-        check_lengths(cutting_list[position - 1], edges, unit_name)
+        check_lengths(entries[position - 1], edges, unit_name)
         title = title_of(position, count)
         check_cut_out(sheets, edges, title, unit_name)
         for sheet in sheets:
-            assert sheet.notes().startswith(f"{': '.join(title)}\n{heading}\n")
+            assert sheet.wording().startswith(f"{': '.join(title)}\n{heading}\n")
             check_within_frame(sheet)
-            check_lengths(sheet.notes(), edges, unit_name)
+            check_lengths(sheet.wording(), edges, unit_name)
             check_rulers(sheet, unit_name)
 
         outer, inner = edges["left joint"]
@@ -466,9 +466,9 @@ def check(shape, span, rise, depth, count, mortar, unit_name="mm", paper="a4", k
     near(center_for(middle) + outward * radius, span / 2, "the end of the span")
     check_overview(pages[0], span, rise, stones)
     if key_width or key_depth:
-        check_keystone(notes, stones[count // 2], rise, key_width, key_depth, unit_name)
+        check_keystone(cutting_list, stones[count // 2], rise, key_width, key_depth, unit_name)
     else:
-        assert "Keystone:" not in notes
+        assert "Keystone:" not in cutting_list
 
 
 for stone_count in (1, 2, 3, 8, 9):

@@ -96,7 +96,7 @@ class Page:
         low, high = self.window
         return low.real <= point.real <= high.real and low.imag <= point.imag <= high.imag
 
-    def notes(self):
+    def wording(self):
         """The text that's printed around the drawing, a line for each piece."""
         return "\n".join(text.words for text in self.texts if not text.is_clipped)
 

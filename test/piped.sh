@@ -4,7 +4,7 @@ set -eu
 
 draw() { "$PROGRAM" pointed --span 1200 --rise 1000 --depth 250 --stones 10 --mortar 10 "$@"; }
 
-draw > listing
+draw > cutting_list
 for name in /dev/stdout /dev/fd/1 /dev/./stdout /dev/fd/3; do
   draw -o "$name" 3>&1 2> errors | cat > piped
   cmp arch.pdf piped
@@ -13,5 +13,5 @@ for name in /dev/stdout /dev/fd/1 /dev/./stdout /dev/fd/3; do
   cmp arch.pdf redirected
 
   # The mason still sees the cutting list.
-  sed "s|arch.pdf|$name|" listing | cmp - errors
+  sed "s|arch.pdf|$name|" cutting_list | cmp - errors
 done
