@@ -42,9 +42,26 @@ Options is cli.Cli {
   out as "-o --out"
 }
 
-fn refuse(reason: Str) -> u8 { io.report(1, "archstone: {system.unquoted_line(reason)}") }
+fn Options.notation(self) -> Notation {
+  if @fractions { Notation.fractions } else { Notation.decimals(@unit) }
+}
 
-fn standard_output() -> Path { "/dev/stdout" }
+// Fails if the span and rise can't make the shape.
+fn Options.design(self) -> Design {
+  Design {
+    opening: Opening.of(@shape, @span.value, @rise?.value, @unit),
+    depth: @unit.to_millimeters(@depth.value),
+    stone_count: @stones,
+    mortar: @unit.to_millimeters(@mortar.value),
+    notation: @notation(),
+    key_width: @key_width.map(width => @unit.to_millimeters(width.value)),
+    key_depth: @key_depth.map(depth => @unit.to_millimeters(depth.value)),
+  }
+}
+
+fn Options.path(self) -> Path {
+  if @out is some(file) { file.path() } else { "arch.pdf" }
+}
 
 // Whether this is the arch on the command line.
 spec fn is_asked_for(design: Design, options: Options) -> Bool {
@@ -124,46 +141,50 @@ fn main() -> u8 {
   claim never uses Stdout except [cli.read, cli.report, Console.print]
 
   options = cli.read<Options>("archstone") catch e { return cli.report(e) }
-  unit = options.unit
-  notation = if options.fractions { Notation.fractions } else { Notation.decimals(unit) }
-  opening = Opening.of(options.shape, options.span.value, options.rise?.value, unit) catch problem {
-    return refuse(refusals.wrong_shape(problem, options.shape, options.span.value, notation))
-  }
-
-  design = Design {
-    opening,
-    depth: unit.to_millimeters(options.depth.value),
-    stone_count: options.stones,
-    mortar: unit.to_millimeters(options.mortar.value),
-    notation,
-    key_width: options.key_width.map(width => unit.to_millimeters(width.value)),
-    key_depth: options.key_depth.map(depth => unit.to_millimeters(depth.value)),
-  }
-
-  stones = ring.cut_stones(design) catch problem {
-    return refuse(refusals.cannot_cut(problem, design))
-  }
-
-  booklet = Booklet.of(design, stones, options.paper) catch excess {
-    return refuse(refusals.too_many_sheets(excess))
-  }
-
-  path: Path = if options.out is some(file) { file.path() } else { "arch.pdf" }
+  booklet = booklet_for(options) catch refusal { return refuse(refusal.reason) }
 
   // The cutting list would spoil a PDF on standard output. If there's no telling, it keeps clear.
+  path = options.path()
   may_share_output = io.is_same_file(path, standard_output()) catch _ { true }
   io.save(path, booklet.pdf()) catch e { return io.report(3, "archstone: can't write {e}") }
 
+  print_cutting_list(booklet, options, may_share_output)
+}
+
+data Refusal { reason: Text }
+
+fn booklet_for(options: Options) -> Booklet {
+  design = options.design() catch problem {
+    reason = refusals.wrong_shape(problem, options.shape, options.span.value, options.notation())
+    fail Refusal { reason }
+  }
+
+  stones = ring.cut_stones(design) catch problem {
+    fail Refusal { reason: refusals.cannot_cut(problem, design) }
+  }
+
+  Booklet.of(design, stones, options.paper) catch excess {
+    fail Refusal { reason: refusals.too_many_sheets(excess) }
+  }
+}
+
+fn refuse(reason: Str) -> u8 { io.report(1, "archstone: {system.unquoted_line(reason)}") }
+
+fn standard_output() -> Path { "/dev/stdout" }
+
+// Prints the list, and then a line about the PDF that was saved. Returns the exit code.
+fn print_cutting_list(booklet: Booklet, options: Options, to_standard_error: Bool) -> u8 {
+  cutting_list = booklet.cutting_list().join("\n")
   pages = booklet.page_count().with_noun("page", "pages")
   name = options.out?.text() else "arch.pdf"
   receipt = "Wrote {pages} to {name}. Print on {options.paper.name} paper at 100%."
-  cutting_list = booklet.cutting_list().join("\n")
-  if not may_share_output {
+  if not to_standard_error {
     Console.print("{cutting_list}\n\n{receipt}")
     return 0
   }
 
-  // These are the codes that the runtime exits with when standard output is lost.
+  // Like any message on standard error, this escapes odd characters in the file's name. The codes
+  // are those that the runtime exits with when standard output is lost.
   match Stderr.write("{cutting_list}\n\n{system.unquoted_line(receipt)}\n") {
     :done => 0
     :failed(:closed) => 141
