@@ -5,38 +5,46 @@ import ./plane { Point, point }
 import ./template { Template }
 import ./wording
 
-const smallest_size = 2.0
-const font_sizes = [5.0, 4.0, 3.2, 2.5, smallest_size]
-
 // The ways that a title can read on the sheet, whichever way up the stone is drawn.
 const level = point(1.0, 0.0)
 const upright = point(0.0, 1.0)
 
-// The title reads in the first of `directions` that fits.
-data TitleStyle { size: F64, directions: List<Point> }
+// How many times larger a title is than the lengths.
+const usual_title_scale = 1.5
+const reduced_title_scale = 1.25
 
-// Uses the largest size at which everything fits. If none does, it keeps what fits at the smallest.
+// `size` is the lengths' font size. The title reads in the first of its directions that fits.
+data Style {
+  size: F64,
+  title_scale: F64 = usual_title_scale,
+  title_directions: List<Point> = [level, upright],
+}
+
+const smallest = Style { size: 2.0 }
+
+// In order of preference. A title that only just fits can take the lengths' places, so the last two
+// turn it, or else make it smaller.
+const styles: List<Style> = [
+  Style { size: 5.0 },
+  Style { size: 4.0 },
+  Style { size: 3.2 },
+  Style { size: 2.5 },
+  smallest,
+  Style { ..smallest, title_directions: [upright] },
+  Style { ..smallest, title_scale: reduced_title_scale, title_directions: [level] },
+]
+
+// Uses the first style in which everything fits. If there's none, it keeps what fits in `smallest`.
 pub fn mark(design: Design, position: Int, template: Template) -> List<Label> {
   empty = Room.inside(template.outline())
-  var room = copy empty
-  for size in font_sizes {
-    room = copy empty
-    style = TitleStyle { size: size * 1.5, directions: [level, upright] }
-    if place_all(edit room, design, position, template, style, size) { return room.labels }
+  var fallback = List<Label>()
+  for style in styles {
+    var room = copy empty
+    if place_all(edit room, design, position, template, style) { return room.labels }
+    if style == smallest { fallback = room.labels }
   }
 
-  // A title that only just fits can take the lengths' places. So it's turned, or else made smaller.
-  for style in [
-    TitleStyle { size: smallest_size * 1.5, directions: [upright] },
-    TitleStyle { size: smallest_size * 1.25, directions: [level] },
-  ] {
-    var retry = copy empty
-    if place_all(edit retry, design, position, template, style, smallest_size) {
-      return retry.labels
-    }
-  }
-
-  room.labels
+  fallback
 }
 
 // Places the title and then the lengths, and returns whether they all fit.
@@ -45,15 +53,14 @@ fn place_all(
   design: Design,
   position: Int,
   template: Template,
-  style: TitleStyle,
-  size: F64,
+  style: Style,
 ) -> Bool {
   var fits = room.place(centered(template, title(design, position), style))
   if not fits { _ = room.place(centered(template, ["{position}"], style)) }
 
   for edge in template.edges {
     lines = wording.measurements(edge, design.notation)
-    if not room.place(labels.along(edge.curve, lines, size)) { fits = false }
+    if not room.place(labels.along(edge.curve, lines, style.size)) { fits = false }
   }
 
   fits
@@ -63,11 +70,11 @@ fn title(design: Design, position: Int) -> List<Text> {
   [wording.stone_name(design, position), wording.place(design, position)]
 }
 
-fn centered(template: Template, lines: [Text], style: TitleStyle) -> List<Label> {
-  style.directions.map(direction => Label {
+fn centered(template: Template, lines: [Text], style: Style) -> List<Label> {
+  style.title_directions.map(direction => Label {
     lines,
     center: template.middle,
     direction,
-    size: style.size,
+    size: style.size * style.title_scale,
   })
 }

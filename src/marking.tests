@@ -42,6 +42,10 @@ test "a small stone has just its number, and a tiny one has nothing" {
   expect marks_on(arch(:semicircular, 6, 3, 1, 9, 0), 4).is_empty()
 }
 
+test "a title isn't made smaller if that wouldn't make everything fit" {
+  expect marks_on(arch(:semicircular, 60, 30, 10, 9, 1), 4)[0].size == 3.0
+}
+
 test "a shallow keystone has all its lengths on every paper" {
   design = Design {
     ..arch(:semicircular, 480, 240, 80, 5, 8),
