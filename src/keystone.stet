@@ -32,11 +32,11 @@ pub fn Ring.has_side_stones(self) -> Bool {
 // Whether the keystone itself can be cut.
 pub fn Ring.has_keystone(self) -> Bool { @cut(@key_position) is not none }
 
-// The depth at which the keystone's joints are as long as its neighbors', or 0.1 mm if that's more.
-// It's a hair under, so that rounding can't refuse exactly that depth.
+// The depth at which the keystone's joints are as long as its neighbors', or the least length if
+// that's more. It's a hair under, so that a float's error can't refuse exactly that depth.
 pub fn Ring.least_key_depth(self) -> F64 {
   face = @face(@key_joint(), @half_joint) else panic("it has been cut")
-  max(@arc.point_at(face.outer, @depth).y - @opening.rise, 0.1) - 1e-7
+  max(@arc.point_at(face.outer, @depth).y - @opening.rise, least_length) - hairs.key_depth_mm
 }
 
 // Runs the keystone's joint faces straight on to a level top that's `key_depth` above the crown.

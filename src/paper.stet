@@ -82,13 +82,13 @@ pub fn Grid.covering(size: Point, paper: Paper) -> Grid {
 fn strip_over(length: F64, window: F64) -> Strip {
   require 0.0 < length <= 1e15, 0.0 < window <= 1e6
 
-  claim result.is_exact() and result.window == rounded_up(window)
+  claim result.is_exact() and result.window == whole_mm_covering(window)
   claim F64(result.length()) >= length
 
-  Strip.covering(rounded_up(length), rounded_up(window))
+  Strip.covering(whole_mm_covering(length), whole_mm_covering(window))
 }
 
-fn rounded_up(length: F64) -> Int {
+fn whole_mm_covering(length: F64) -> Int {
   claim if 0.0 <= length <= 1e15 {
     0 <= result <= 1_000_000_000_000_010 and F64(result) >= length
   }

@@ -6,7 +6,7 @@ import ./suggestions
 import ./units { Length, Notation }
 
 pub fn wrong_shape(problem: ShapeProblem, shape: Shape, span: Length, notation: Notation) -> Text {
-  half = "half its span ({notation.in_full(notation.unit.to_millimeters(span) / 2.0)})"
+  half = "half its span ({notation.show_in_full(notation.unit.to_millimeters(span) / 2.0)})"
   match problem {
     :no_rise => "a {shape.name} arch needs a --rise"
     :rise_is_not_half => "a semicircular arch's rise is exactly {half}. A lower arch is segmental, and a higher one is pointed"
@@ -36,19 +36,19 @@ pub fn cannot_cut(problem: CuttingProblem, design: Design) -> Text {
 fn lost_stone(position: Int, design: Design) -> Text {
   if not suggestions.mortar_fits(design, 0.0) { return too_small }
 
-  mortar = design.notation.in_full(design.mortar)
-  thickest = design.notation.rounded(suggestions.thickest_mortar(design))
+  mortar = design.notation.show_in_full(design.mortar)
+  thickest = design.notation.show_nearest(suggestions.thickest_mortar(design))
   problem = "{mortar} of mortar would swallow stone {position}, leaving no inner edge to cut"
   "{problem}. With this many stones, the mortar can be at most {thickest}"
 }
 
 fn key_too_wide(design: Design) -> Text {
-  widest = design.notation.rounded(suggestions.greatest_key_width(design))
+  widest = design.notation.show_nearest(suggestions.greatest_key_width(design))
   "the keystone would swallow the other stones. It can be at most {widest} wide"
 }
 
 fn key_too_shallow(design: Design) -> Text {
-  least = design.notation.rounded(suggestions.shallowest_key_depth(design))
+  least = design.notation.show_nearest(suggestions.shallowest_key_depth(design))
   "the keystone has to be at least {least} deep"
 }
 

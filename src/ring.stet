@@ -10,8 +10,9 @@ part keystone
 
 import ./arc { Arc }
 import ./design { Design, Opening, StoneCount }
+import ./hairs
 import ./plane { Curve, point }
-import ./stone { Edge, Stone }
+import ./stone { Edge, Stone, least_length }
 
 // Why the stones can't be cut. NOTES.md gives the order in which these apply.
 pub type CuttingProblem =

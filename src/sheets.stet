@@ -104,7 +104,7 @@ fn draw_rulers(edit page: Page, notation: Notation, paper: Paper) {
 
   start = point(window.low.x + length + 3.0, margin + 0.5)
   page.text_within(
-    "Print at 100%: each ruler is {notation.in_full(length)}",
+    "Print at 100%: each ruler is {notation.show_in_full(length)}",
     start,
     3.0,
     window.high.x - start.x,

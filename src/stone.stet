@@ -1,4 +1,5 @@
 // The outline of one stone's face.
+import ./hairs
 import ./plane { Curve, Point }
 
 // Left and right are as seen from the front, with the stone's inner edge at the bottom. A pointed
@@ -20,9 +21,12 @@ pub data Edge { side: Side, curve: Curve }
 // The matching edge in the other half of the arch.
 pub fn Edge.mirrored(self) -> Edge { Edge { side: @side.mirrored, curve: @curve.mirrored() } }
 
-// Labels show tenths of a millimeter, so a shorter edge counts as gone. This is a hair under 0.1,
-// so that rounding can't lose an edge of exactly that length.
-const shortest_edge = 0.099999
+// In millimeters. Labels show tenths of one, so a shorter edge or a shallower top counts as gone.
+pub const least_length = 0.1
+
+const shortest_edge = least_length - hairs.edge_mm
+
+expect shortest_edge == 0.099999
 
 // The edges run counterclockwise.
 pub type Stone { pub readonly edges: List<Edge> }

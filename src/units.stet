@@ -1,4 +1,5 @@
 // Lengths as the mason writes and reads them. Everything else works in millimeters.
+import ./hairs
 
 // `places` is how many decimal places a label needs to show a tenth of a millimeter.
 pub table Unit | symbol: Str | size: F64 | places: Int {
@@ -48,7 +49,8 @@ pub fn Notation.last_place(self) -> Exact {
   Exact.units(10.pow(Exact.places - @unit.places))
 }
 
-// The shortest length that a label can show and that's at least this long.
+// The shortest length that a label can show and that's at least this long. It's a number in the
+// mason's unit, and forgives no hair. The `show_` functions give text, and each forgives one.
 pub fn Notation.round_up(self, millimeters: F64) -> Exact {
   claim not (@unit.to_millimeters(result) < millimeters)
 
@@ -60,13 +62,10 @@ pub fn Notation.round_up(self, millimeters: F64) -> Exact {
   length
 }
 
-// More than a float's error in a length, and less than the last place that the mason can type.
-const hair = 1e-7
-
 // Shows a length that was worked out, as finely as anyone can cut stone. A half is rounded up, even
 // if it came out a hair short, so that equal lengths get the same label.
-pub fn Notation.rounded(self, millimeters: F64) -> Text {
-  length = millimeters / @unit.size + hair
+pub fn Notation.show_nearest(self, millimeters: F64) -> Text {
+  length = millimeters / @unit.size + hairs.label_in_unit
   number = if self == :fractions {
     nearest_fraction(length, 16)
   } else {
@@ -78,14 +77,14 @@ pub fn Notation.rounded(self, millimeters: F64) -> Text {
 
 // Shows a length that something has to fit in. One that's on a mark stays there, even if it came
 // out a hair long.
-pub fn Notation.rounded_up(self, millimeters: F64) -> Text {
-  @rounded(@unit.to_millimeters(@round_up(millimeters - hair * @unit.size)))
+pub fn Notation.show_enough_for(self, millimeters: F64) -> Text {
+  @show_nearest(@unit.to_millimeters(@round_up(millimeters - hairs.label_in_unit * @unit.size)))
 }
 
 // Shows a length that the mason gave, or half of one, with nothing rounded away.
-pub fn Notation.in_full(self, millimeters: F64) -> Text {
+pub fn Notation.show_in_full(self, millimeters: F64) -> Text {
   length = millimeters / @unit.size
-  is_in_sixty_fourths = length.is_near((length * 64.0).round() / 64.0, hair)
+  is_in_sixty_fourths = length.is_near((length * 64.0).round() / 64.0, hairs.label_in_unit)
   number = if self == :fractions and is_in_sixty_fourths {
     nearest_fraction(length, 64)
   } else {
@@ -111,10 +110,10 @@ fn nearest_fraction(length: F64, bottom: Int) -> Text {
 expect Notation.all.map(notation => notation.last_place()) == [0.1, 0.01, 0.001, 0.0625]
 expect Notation.cm.round_up(123.41) == 12.35
 expect Notation.mm.round_up(100.0) == 100
-expect Notation.mm.rounded(174.46) == "174.5 mm"
-expect Notation.cm.rounded(174.46) == "17.45 cm"
-expect Notation.inch.rounded(254.0) == "10.000 in"
-expect Notation.mm.rounded(250.05 - 1e-12) == "250.1 mm"
-expect Notation.mm.rounded(250.049999) == "250.0 mm"
-expect Notation.mm.in_full(1200.0) == "1200 mm"
-expect Notation.inch.in_full(Unit.inch.to_millimeters(0.375) / 2.0) == "0.1875 in"
+expect Notation.mm.show_nearest(174.46) == "174.5 mm"
+expect Notation.cm.show_nearest(174.46) == "17.45 cm"
+expect Notation.inch.show_nearest(254.0) == "10.000 in"
+expect Notation.mm.show_nearest(250.05 - 1e-12) == "250.1 mm"
+expect Notation.mm.show_nearest(250.049999) == "250.0 mm"
+expect Notation.mm.show_in_full(1200.0) == "1200 mm"
+expect Notation.inch.show_in_full(Unit.inch.to_millimeters(0.375) / 2.0) == "0.1875 in"

@@ -13,7 +13,7 @@ test "a measurement goes to the nearest sixteenth, with halves going up" {
     (7.968749, "7-15/16 in"),
     (7.96875, "8 in"),
   )
-  expect Notation.fractions.rounded(inches(length)) == label
+  expect Notation.fractions.show_nearest(inches(length)) == label
 }
 
 test "a length is only shown in full as a fraction if nothing is lost" {
@@ -26,14 +26,14 @@ test "a length is only shown in full as a fraction if nothing is lost" {
     (999_999.984375, "999999-63/64 in"),
     (999_999.984376, "999999.984376 in"),
   )
-  expect Notation.fractions.in_full(inches(length)) == label
+  expect Notation.fractions.show_in_full(inches(length)) == label
 }
 
-expect Notation.fractions.in_full(inches(0.015625) / 2.0) == "0.0078125 in"
-expect Notation.fractions.in_full(inches(0.125001) / 2.0) == "0.0625005 in"
+expect Notation.fractions.show_in_full(inches(0.015625) / 2.0) == "0.0078125 in"
+expect Notation.fractions.show_in_full(inches(0.125001) / 2.0) == "0.0625005 in"
 
 // The steepest pointed arch has a radius of about this size.
-expect Notation.fractions.rounded(2.0.powi(60) * 25.4) == "1152921504606846976 in"
+expect Notation.fractions.show_nearest(2.0.powi(60) * 25.4) == "1152921504606846976 in"
 
 // What the mason would get by typing a label back in. A fraction has to be in lowest terms.
 fn read_back(label: Str) -> Exact {
@@ -51,11 +51,11 @@ test "every sixty-fourth is shown as the rules say, and so are the lengths besid
   for sixty_fourths in 1..=64 {
     for off in [-1, 0, 1] {
       length = Exact(whole) + Exact.units(sixty_fourths * 15_625 + off)
-      label = Notation.fractions.rounded(inches(length))
+      label = Notation.fractions.show_nearest(inches(length))
       expect read_back(label).units == (length.units + 31_250) / 62_500 * 62_500
       expect not label.contains(".")
 
-      in_full = Notation.fractions.in_full(inches(length))
+      in_full = Notation.fractions.show_in_full(inches(length))
       expect read_back(in_full) == length and in_full.contains(".") == (off != 0)
     }
   }

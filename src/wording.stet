@@ -7,19 +7,25 @@ import ./units { Notation }
 
 pub fn arch_name(design: Design) -> Text {
   (opening, notation) = (design.opening, design.notation)
-  "{opening.shape.name} arch, span {notation.in_full(opening.span)}, rise {notation.in_full(opening.rise)}"
+  "{opening.shape.name} arch, span {notation.show_in_full(opening.span)}, rise {notation.show_in_full(opening.rise)}"
 }
 
 pub fn ring_name(design: Design) -> Text {
   stones = design.stone_count.with_noun("stone", "stones")
-  "{stones}, depth {design.notation.in_full(design.depth)}, mortar {design.notation.in_full(design.mortar)}"
+  "{stones}, depth {design.notation.show_in_full(design.depth)}, mortar {design.notation.show_in_full(design.mortar)}"
 }
 
 // Every dimension that the mason gave, so that no two arches' sheets read alike.
 pub fn full_name(design: Design) -> Text {
   var name = "{arch_name(design)}, {ring_name(design)}"
-  if design.key_width is some(width) { name.add(", key width {design.notation.in_full(width)}") }
-  if design.key_depth is some(depth) { name.add(", key depth {design.notation.in_full(depth)}") }
+  if design.key_width is some(width) {
+    name.add(", key width {design.notation.show_in_full(width)}")
+  }
+
+  if design.key_depth is some(depth) {
+    name.add(", key depth {design.notation.show_in_full(depth)}")
+  }
+
   name
 }
 
@@ -39,11 +45,11 @@ pub fn place(design: Design, position: Int) -> Text {
 
 // An edge's length, and for an arc also the straight distance that a rule can check.
 pub fn measurements(edge: Edge, notation: Notation) -> List<Text> {
-  length = "{edge.side.label} {notation.rounded(edge.curve.length())}"
+  length = "{edge.side.label} {notation.show_nearest(edge.curve.length())}"
   if edge.curve.is_straight() {
     [length]
   } else {
-    [length, "chord {notation.rounded(edge.curve.chord())}"]
+    [length, "chord {notation.show_nearest(edge.curve.chord())}"]
   }
 }
 
@@ -81,14 +87,14 @@ pub fn Run.name(self) -> Text {
 pub fn setting_out(design: Design) -> List<Text> {
   (arc, notation) = (Arc.of(design.opening), design.notation)
   center = arc.center()
-  radii = "Radius: {notation.rounded(arc.radius)} inner, {notation.rounded(arc.radius + design.depth)} outer"
+  radii = "Radius: {notation.show_nearest(arc.radius)} inner, {notation.show_nearest(arc.radius + design.depth)} outer"
   centers = match design.opening.shape {
     :semicircular => "Center: the middle of the span, on the springing line"
-    :segmental => "Center: {notation.rounded(center.y.abs())} below the middle of the span"
-    :pointed => "Centers: on the springing line, each {notation.rounded(center.x.abs())} past the middle of the span"
+    :segmental => "Center: {notation.show_nearest(center.y.abs())} below the middle of the span"
+    :pointed => "Centers: on the springing line, each {notation.show_nearest(center.x.abs())} past the middle of the span"
   }
 
-  half_joint = notation.in_full(design.mortar / 2.0)
+  half_joint = notation.show_in_full(design.mortar / 2.0)
   supports = if design.opening.shape == :segmental {
     slope = (90.0 - arc.sweep.to_degrees()).to_fixed(2)
     "{slope} degrees from level, {half_joint} back from the radius through the span's end"
@@ -102,6 +108,7 @@ pub fn setting_out(design: Design) -> List<Text> {
 // What to order for a keystone, which is measured as it stands in the arch.
 pub fn keystone_order(keystone: Stone, notation: Notation) -> Text {
   size = Rectangle.around(keystone.outline()).size()
-  block = "a block {notation.rounded_up(size.x)} wide and {notation.rounded_up(size.y)} high"
-  "Keystone: {notation.rounded(keystone.base().length())} wide at the opening, from {block}"
+  block =
+    "a block {notation.show_enough_for(size.x)} wide and {notation.show_enough_for(size.y)} high"
+  "Keystone: {notation.show_nearest(keystone.base().length())} wide at the opening, from {block}"
 }

@@ -21,6 +21,11 @@ proof fn keeps_order(low: Int, high: Int) {
 }
 
 proof fn window_is_whole(paper: Paper) {
-  claim F64(rounded_up(paper.window().size().x)) == paper.window().size().x by { cases paper }
-  claim F64(rounded_up(paper.window().size().y)) == paper.window().size().y by { cases paper }
+  claim F64(whole_mm_covering(paper.window().size().x)) == paper.window().size().x by {
+    cases paper
+  }
+
+  claim F64(whole_mm_covering(paper.window().size().y)) == paper.window().size().y by {
+    cases paper
+  }
 }
