@@ -11,15 +11,12 @@ import os
 import random
 import re
 import subprocess
+from dataclasses import dataclass, replace
 from fractions import Fraction
 
 from pdf_reader import read_pages
 
 TOLERANCE = 0.02
-
-# "fractions" stands for inches with --fractions.
-UNITS = {"mm": ("mm", 1), "cm": ("cm", 10), "inch": ("in", 25.4), "fractions": ("in", 25.4)}
-LAST_PLACES = {"mm": 0.1, "cm": 0.1, "inch": 0.0254, "fractions": 25.4 / 16}
 
 # The standard sizes, upright. ISO 216 gives them in millimeters, and ANSI in inches.
 PAPERS = {
@@ -45,26 +42,46 @@ def cross(a, b):
     return (a.conjugate() * b).imag
 
 
-def unit(vector):
+def direction(vector):
     return vector / abs(vector)
 
 
-def rounding(unit_name):
-    """How far a label may be off. It shows tenths of a millimeter, or sixteenths of an inch."""
-    return (25.4 / 32 if unit_name == "fractions" else 0.05) + TOLERANCE
+@dataclass(frozen=True)
+class Notation:
+    """How lengths are asked for and shown. Its own lengths are in millimeters."""
+    options: str
+    symbol: str
+    unit_size: float
+    last_place: float
+    rounding: float  # How far a label may be from the true length.
+    ruler_length: float
+    ruler_step: float
+    number_pattern: str = r"[\d.]+"
+
+    def millimeters(self, number):
+        """Converts a decimal, or a fraction such as 72-1/2."""
+        return float(sum(map(Fraction, str(number).split("-")))) * self.unit_size
+
+    def length_in(self, text, pattern):
+        """Reads the length that's at the {} in a pattern. It has to be in this notation."""
+        found = re.search(pattern.format(rf"({self.number_pattern}) {self.symbol}\b"), text, re.M)
+        assert found, f"no {pattern!r} in {self.symbol}, in {text!r}"
+        return self.millimeters(found[1])
+
+    def check_label(self, stated, measured, what):
+        near(stated, measured, what, self.rounding + TOLERANCE)
 
 
-def value_of(number):
-    return float(sum(map(Fraction, str(number).split("-"))))
-
-
-def length_in(text, pattern, unit_name):
-    """Reads the length that's at the {} in a pattern, in millimeters. It has to be in this unit."""
-    symbol, size = UNITS[unit_name]
-    number = r"\d+|(?:\d+-)?\d+/\d+" if unit_name == "fractions" else r"[\d.]+"
-    found = re.search(pattern.format(rf"({number}) {symbol}\b"), text, re.M)
-    assert found, f"no {pattern!r} in {symbol}, in {text!r}"
-    return value_of(found[1]) * size
+MM = Notation("--unit mm", "mm", 1, last_place=0.1, rounding=0.05, ruler_length=100, ruler_step=10)
+CM = replace(MM, options="--unit cm", symbol="cm", unit_size=10)
+INCH = Notation("--unit inch", "in", 25.4, last_place=0.0254, rounding=0.05, ruler_length=101.6, ruler_step=25.4)
+FRACTIONS = replace(
+    INCH,
+    options="--unit inch --fractions",
+    last_place=25.4 / 16,
+    rounding=25.4 / 32,
+    number_pattern=r"\d+|(?:\d+-)?\d+/\d+",
+)
 
 
 def check_paper(page, paper):
@@ -162,20 +179,21 @@ def tape(sheets):
     return outline
 
 
-def check_rulers(sheet, unit_name):
+def check_rulers(sheet, notation):
     """There's a ruler each way, as long as the caption says."""
-    stated = length_in(sheet.wording(), "Print at 100%: each ruler is {}$", unit_name)
-    near(stated, 101.6 if unit_name in ("inch", "fractions") else 100, "the rulers' caption", 1e-9)
+    stated = notation.length_in(sheet.wording(), "Print at 100%: each ruler is {}$")
+    near(stated, notation.ruler_length, "the rulers' caption", 1e-9)
     lines = [stroke.corners() for stroke in sheet.strokes if not stroke.is_closed and not stroke.is_clipped]
     across, up = [end - start for start, end in lines if abs(end - start) > 5]
     near(across, stated, "the level ruler", 0.001)
     near(up, stated * 1j, "the upright ruler", 0.001)
 
     # Each is marked in inches or centimeters.
-    step = 25.4 if unit_name in ("inch", "fractions") else 10
+    step = notation.ruler_step
     ticks = [start for start, end in lines if abs(end - start) <= 5]
     rulers = [(start, end) for start, end in lines if abs(end - start) > 5]
-    marks = [start + unit(end - start) * step * n for start, end in rulers for n in range(round(stated / step) + 1)]
+    distances = [step * n for n in range(round(stated / step) + 1)]
+    marks = [start + direction(end - start) * distance for start, end in rulers for distance in distances]
     for tick, mark in zip(ticks, marks, strict=True):
         near(tick, mark, "a ruler's mark")
 
@@ -207,14 +225,14 @@ def name_edges(outline):
     return dict(zip(names, edges[start:]))
 
 
-def check_lengths(text, edges, unit_name):
+def check_lengths(text, edges, notation):
     """Each edge has a line that gives its length, and an arc's also gives its chord."""
     for name, edge in edges.items():
         length = sum(abs(b - a) for a, b in zip(edge, edge[1:]))
-        near(length_in(text, f"^ *{name} {{}}", unit_name), length, name, rounding(unit_name))
+        notation.check_label(notation.length_in(text, f"^ *{name} {{}}"), length, name)
         if "arc" in name:
-            chord = length_in(text, f"^ *{name} .*, chord {{}}$", unit_name)
-            near(chord, abs(edge[-1] - edge[0]), f"the chord of {name}", rounding(unit_name))
+            chord = notation.length_in(text, f"^ *{name} .*, chord {{}}$")
+            notation.check_label(chord, abs(edge[-1] - edge[0]), f"the chord of {name}")
 
 
 def title_of(position, count):
@@ -228,7 +246,7 @@ def is_inside(point, border):
     return abs(turning) > math.pi
 
 
-def check_cut_out(sheets, edges, title, unit_name):
+def check_cut_out(sheets, edges, title, notation):
     """Once the template is cut out, it still has its position, and each length beside its edge."""
     labels = [text for text in sheets[0].texts if text.is_clipped]
     border = [point for edge in edges.values() for point in edge]
@@ -236,7 +254,7 @@ def check_cut_out(sheets, edges, title, unit_name):
         assert all(is_inside(corner, border) for corner in label.points()), f"{label.words} is cut off"
         assert abs(label.forward) > 2 - TOLERANCE, f"{label.words} is too small to read"
     assert [label.words for label in labels[:2]] == title, "the template has no position"
-    check_lengths("\n".join(label.words for label in labels).replace("\nchord", ", chord"), edges, unit_name)
+    check_lengths("\n".join(label.words for label in labels).replace("\nchord", ", chord"), edges, notation)
 
     def distance(label, edge):
         middle = (edge[(len(edge) - 1) // 2] + edge[len(edge) // 2]) / 2
@@ -256,27 +274,30 @@ def check_cut_out(sheets, edges, title, unit_name):
             near(on_stone(sheet, ours), on_stone(sheets[0], first), "a label across a seam")
 
 
-def check_centers(cutting_list, shape, radius, depth, left_center, unit_name):
-    near(length_in(cutting_list, "^Radius: {} inner", unit_name), radius, "the inner radius", rounding(unit_name))
-    near(length_in(cutting_list, "^Radius: .*, {} outer$", unit_name), radius + depth, "the outer radius", rounding(unit_name))
+def check_centers(cutting_list, shape, radius, depth, left_center, notation):
+    inner = notation.length_in(cutting_list, "^Radius: {} inner")
+    outer = notation.length_in(cutting_list, "^Radius: .*, {} outer$")
+    notation.check_label(inner, radius, "the inner radius")
+    notation.check_label(outer, radius + depth, "the outer radius")
     if shape == "pointed":
-        stated = length_in(cutting_list, "^Centers: on the springing line, each {} past the middle of the span$", unit_name)
+        pattern = "^Centers: on the springing line, each {} past the middle of the span$"
+        stated = notation.length_in(cutting_list, pattern)
     elif shape == "segmental":
-        stated = -1j * length_in(cutting_list, "^Center: {} below the middle of the span$", unit_name)
+        stated = -1j * notation.length_in(cutting_list, "^Center: {} below the middle of the span$")
     else:
         assert "\nCenter: the middle of the span, on the springing line\n" in cutting_list
         stated = 0
-    near(stated, left_center, "the center", rounding(unit_name))
+    notation.check_label(stated, left_center, "the center")
 
 
-def read_set_back(cutting_list, outward, unit_name):
+def read_set_back(cutting_list, outward, notation):
     """How far page 1 puts a support behind the radius through the span's end. The slope that it
     gives has to be that radius's."""
     sloping = re.search(r"^Supports: ([\d.]+) degrees from level, ", cutting_list, re.M)
     near(float(sloping[1]) if sloping else 0, math.degrees(math.asin(outward.imag)), "the supports' slope", 0.005)
     if sloping:
-        return length_in(cutting_list, "^Supports: .*, {} back from the radius through the span's end$", unit_name)
-    return length_in(cutting_list, "^Supports: level, {} below the springing line$", unit_name)
+        return notation.length_in(cutting_list, "^Supports: .*, {} back from the radius through the span's end$")
+    return notation.length_in(cutting_list, "^Supports: level, {} below the springing line$")
 
 
 def read_entries(cutting_list, pages):
@@ -368,44 +389,43 @@ def check_flat_tops(count):
     assert len(set(found)) == 6, "each shape should have been numbered in both places"
 
 
-def check_keystone(cutting_list, laid, rise, key_width, key_depth, unit_name):
+def check_keystone(cutting_list, laid, rise, key_width, key_depth, notation):
     """The keystone, as it's laid, has the width and depth that were asked for, and just fits its block."""
-    size = UNITS[unit_name][1]
     left, right = laid["left joint"][-1], laid["right joint"][0]
     near(left, -right.conjugate(), "the keystone's left corner")
     if key_width:
-        near(right - left, value_of(key_width) * size, "the keystone's width")
+        near(right - left, notation.millimeters(key_width), "the keystone's width")
     assert ("top" in laid) == bool(key_depth)
     if key_depth:
         start, end = laid["top"]
-        near(start.imag, rise + value_of(key_depth) * size, "the keystone's top")
+        near(start.imag, rise + notation.millimeters(key_depth), "the keystone's top")
         near(end.imag, start.imag, "the other end of the keystone's top")
 
     points = [point for edge in laid.values() for point in edge]
     across, up = [point.real for point in points], [point.imag for point in points]
     line = re.search(r"^Supports: .*\n(Keystone: .*)", cutting_list, re.M)[1]
-    slack = rounding(unit_name)
-    near(length_in(line, "^Keystone: {} wide at the opening, ", unit_name), abs(right - left), "its width", slack)
+    stated = notation.length_in(line, "^Keystone: {} wide at the opening, ")
+    notation.check_label(stated, abs(right - left), "its width")
     for pattern, places in ((", from a block {} wide ", across), (" wide and {} high$", up)):
-        spare = length_in(line, pattern, unit_name) - (max(places) - min(places))
-        assert -TOLERANCE < spare < LAST_PLACES[unit_name] + TOLERANCE, f"{line!r} has {spare} mm to spare"
+        spare = notation.length_in(line, pattern) - (max(places) - min(places))
+        assert -TOLERANCE < spare < notation.last_place + TOLERANCE, f"{line!r} has {spare} mm to spare"
 
 
-def check(shape, span, rise, depth, count, mortar, unit_name="mm", paper="a4", key_width=None, key_depth=None):
+def check(shape, span, rise, depth, count, mortar, notation=MM, paper="a4", key_width=None, key_depth=None):
     options = f"--span {span} --rise {rise} --depth {depth} --stones {count} --mortar {mortar}"
     options += f" --key-width {key_width}" if key_width else ""
     options += f" --key-depth {key_depth}" if key_depth else ""
-    options += " --unit inch --fractions" if unit_name == "fractions" else f" --unit {unit_name}"
+    options += f" {notation.options}"
     command = f"{shape} {options} --paper {paper}"
     print(command)
     printed = subprocess.check_output([os.environ["PROGRAM"], *command.split()], text=True)
-    symbol, size = UNITS[unit_name]
+    symbol = notation.symbol
     arch_name = f"{shape} arch, span {span} {symbol}, rise {rise} {symbol}"
     ring_name = f"{count} stone{'s' * (count > 1)}, depth {depth} {symbol}, mortar {mortar} {symbol}"
     heading = f"{arch_name}, {ring_name}"
     heading += f", key width {key_width} {symbol}" if key_width else ""
     heading += f", key depth {key_depth} {symbol}" if key_depth else ""
-    span, rise, depth, mortar = (value_of(length) * size for length in (span, rise, depth, mortar))
+    span, rise, depth, mortar = (notation.millimeters(length) for length in (span, rise, depth, mortar))
     pages = list(read_pages("arch.pdf"))
     for page in pages:
         check_paper(page, paper)
@@ -419,7 +439,7 @@ def check(shape, span, rise, depth, count, mortar, unit_name="mm", paper="a4", k
 
     radius = span / 4 + rise**2 / span if shape == "pointed" else span**2 / (8 * rise) + rise / 2
     left_center = complex(radius - span / 2, 0) if shape == "pointed" else complex(0, rise - radius)
-    check_centers(cutting_list, shape, radius, depth, left_center, unit_name)
+    check_centers(cutting_list, shape, radius, depth, left_center, notation)
 
     def center_for(point):
         return left_center if point.real < 0 else -left_center.conjugate()
@@ -427,25 +447,25 @@ def check(shape, span, rise, depth, count, mortar, unit_name="mm", paper="a4", k
     # Where the next stone's left face goes: its inner corner, and its direction outward. The first
     # is one joint's thickness from the support, which is where page 1 says, and its corner is on the
     # curve. Each of the others is one joint's thickness from the stone before it.
-    outward = unit(-span / 2 - left_center)
-    lift = mortar - read_set_back(cutting_list, outward, unit_name)
+    outward = direction(-span / 2 - left_center)
+    lift = mortar - read_set_back(cutting_list, outward, notation)
     corner = first_corner = left_center + outward * complex(math.sqrt(radius**2 - lift**2), -lift)
     first_outward = outward
     stones = []
     for position in range(1, count + 1):
         sheets = [page for page in pages if page.wording().startswith(f"Stone {position} of {count}:")]
         edges = name_edges(tape(sheets))
-        check_lengths(entries[position - 1], edges, unit_name)
+        check_lengths(entries[position - 1], edges, notation)
         title = title_of(position, count)
-        check_cut_out(sheets, edges, title, unit_name)
+        check_cut_out(sheets, edges, title, notation)
         for sheet in sheets:
             assert sheet.wording().startswith(f"{': '.join(title)}\n{heading}\n")
             check_within_frame(sheet)
-            check_lengths(sheet.wording(), edges, unit_name)
-            check_rulers(sheet, unit_name)
+            check_lengths(sheet.wording(), edges, notation)
+            check_rulers(sheet, notation)
 
         outer, inner = edges["left joint"]
-        turn = outward / unit(outer - inner)
+        turn = outward / direction(outer - inner)
         laid = {name: [corner + (point - inner) * turn for point in edge] for name, edge in edges.items()}
         stones.append(laid)
         for name, edge in laid.items():
@@ -455,7 +475,7 @@ def check(shape, span, rise, depth, count, mortar, unit_name="mm", paper="a4", k
             near(laid["left inner arc"][-1], rise * 1j, "the crown")
 
         last_corner, outer = laid["right joint"]
-        outward = unit(outer - last_corner)
+        outward = direction(outer - last_corner)
         corner = last_corner - 1j * outward * mortar
         middle = (last_corner + corner) / 2
         aim = 0 if shape == "pointed" and 2 * position == count else center_for(middle)
@@ -466,7 +486,7 @@ def check(shape, span, rise, depth, count, mortar, unit_name="mm", paper="a4", k
     near(center_for(middle) + outward * radius, span / 2, "the end of the span")
     check_overview(pages[0], span, rise, stones)
     if key_width or key_depth:
-        check_keystone(cutting_list, stones[count // 2], rise, key_width, key_depth, unit_name)
+        check_keystone(cutting_list, stones[count // 2], rise, key_width, key_depth, notation)
     else:
         assert "Keystone:" not in cutting_list
 
@@ -475,31 +495,31 @@ for stone_count in (1, 2, 3, 8, 9):
     check("semicircular", 1200, 600, 250, stone_count, 10)
     check("segmental", 1800, 300, 220, stone_count, 8, paper="a3")
     check("pointed", 1200, 1000, 250, stone_count, 10)
-check("semicircular", 90.5, 45.25, 21.5, 21, 0, "cm", "a1")
-check("segmental", 72, 12, 10, 13, 0.375, "inch", "letter")
-check("semicircular", 36, 18, 8, 7, 0.375, "inch", "letter")
-check("segmental", 150, 40, 20, 6, 1.2, "cm", "a3")
-check("pointed", 90, 70, 18, 7, 0.8, "cm", "tabloid")
+check("semicircular", 90.5, 45.25, 21.5, 21, 0, CM, "a1")
+check("segmental", 72, 12, 10, 13, 0.375, INCH, "letter")
+check("semicircular", 36, 18, 8, 7, 0.375, INCH, "letter")
+check("segmental", 150, 40, 20, 6, 1.2, CM, "a3")
+check("pointed", 90, 70, 18, 7, 0.8, CM, "tabloid")
 check("segmental", 1000, 25, 200, 7, 3, paper="a2")
-check("pointed", 24, 48, 8, 12, 1.5, "inch", "tabloid")
+check("pointed", 24, 48, 8, 12, 1.5, INCH, "tabloid")
 check("pointed", 6000, 3100, 600, 31, 15, paper="a0")
 
 for keystone in ({"key_width": 260}, {"key_depth": 350}, {"key_width": 120, "key_depth": 246}):
     check("semicircular", 1200, 600, 250, 9, 10, **keystone)
     check("segmental", 1800, 300, 220, 7, 8, paper="a3", **keystone)
     check("pointed", 1200, 1000, 250, 9, 10, **keystone)
-check("semicircular", 60, 30, 15, 3, 1, "cm", "a2", key_width=20, key_depth=12.35)
-check("segmental", 72, 12, 10, 13, 0.375, "inch", "letter", key_width=8, key_depth=14)
+check("semicircular", 60, 30, 15, 3, 1, CM, "a2", key_width=20, key_depth=12.35)
+check("segmental", 72, 12, 10, 13, 0.375, INCH, "letter", key_width=8, key_depth=14)
 
 # A keystone that's far taller than the arch, and one that's far wider.
 check("segmental", 1200, 200, 250, 5, 10, paper="a1", key_width=260, key_depth=2500)
 check("semicircular", 1200, 600, 250, 3, 0, paper="a1", key_width=1150, key_depth=100)
 
 # The labels are coarser in fractions, but the stones have to fit just as closely.
-check("semicircular", "36-1/32", "18-1/64", "8-1/32", 7, "3/8", "fractions", "letter")
-check("segmental", "72-1/2", 12, "9-3/4", 13, "1/32", "fractions", "letter", key_width="8-1/32")
-check("pointed", "36-1/2", "30-1/4", 8, 9, "3/16", "fractions", "tabloid", key_width="6-1/2", key_depth="10-3/4")
-check("pointed", 24, "47-63/64", "7-15/16", 12, "1-1/2", "fractions")
+check("semicircular", "36-1/32", "18-1/64", "8-1/32", 7, "3/8", FRACTIONS, "letter")
+check("segmental", "72-1/2", 12, "9-3/4", 13, "1/32", FRACTIONS, "letter", key_width="8-1/32")
+check("pointed", "36-1/2", "30-1/4", 8, 9, "3/16", FRACTIONS, "tabloid", key_width="6-1/2", key_depth="10-3/4")
+check("pointed", 24, "47-63/64", "7-15/16", 12, "1-1/2", FRACTIONS)
 
 # A heading that's far too long for the frame at its usual size.
 check("pointed", 900.123456, 800.123456, 200.123456, 5, 10.123456, key_width=260.123456, key_depth=350.123456)
