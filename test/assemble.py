@@ -84,6 +84,62 @@ FRACTIONS = replace(
 )
 
 
+@dataclass(frozen=True)
+class Request:
+    """An arch as the mason asks for it. Its lengths are as they're typed."""
+    shape: str
+    span: float | str
+    rise: float | str
+    depth: float | str
+    count: int
+    mortar: float | str
+    notation: Notation = MM
+    paper: str = "a4"
+    key_width: float | str | None = None
+    key_depth: float | str | None = None
+
+    def command(self):
+        options = f"--span {self.span} --rise {self.rise} --depth {self.depth}"
+        options += f" --stones {self.count} --mortar {self.mortar}"
+        options += f" --key-width {self.key_width}" if self.key_width else ""
+        options += f" --key-depth {self.key_depth}" if self.key_depth else ""
+        return f"{self.shape} {options} {self.notation.options} --paper {self.paper}"
+
+    def run(self):
+        """Runs the program, which writes arch.pdf unless it refuses."""
+        print(self.command())
+        return subprocess.run([os.environ["PROGRAM"], *self.command().split()], capture_output=True, text=True)
+
+
+class Arch:
+    """What a request should come to: its lengths in millimeters, its centers, and its names."""
+
+    def __init__(self, request):
+        self.shape, self.count, self.notation = request.shape, request.count, request.notation
+        millimeters, symbol = self.notation.millimeters, self.notation.symbol
+        self.span, self.rise = millimeters(request.span), millimeters(request.rise)
+        self.depth, self.mortar = millimeters(request.depth), millimeters(request.mortar)
+        self.key_width = request.key_width and millimeters(request.key_width)
+        self.key_depth = request.key_depth and millimeters(request.key_depth)
+
+        if self.shape == "pointed":
+            self.radius = self.span / 4 + self.rise**2 / self.span
+            self.left_center = complex(self.radius - self.span / 2, 0)
+        else:
+            self.radius = self.span**2 / (8 * self.rise) + self.rise / 2
+            self.left_center = complex(0, self.rise - self.radius)
+
+        stones = f"{self.count} stone{'s' * (self.count > 1)}"
+        self.name = f"{self.shape} arch, span {request.span} {symbol}, rise {request.rise} {symbol}"
+        self.ring_name = f"{stones}, depth {request.depth} {symbol}, mortar {request.mortar} {symbol}"
+        self.heading = f"{self.name}, {self.ring_name}"
+        self.heading += f", key width {request.key_width} {symbol}" if request.key_width else ""
+        self.heading += f", key depth {request.key_depth} {symbol}" if request.key_depth else ""
+
+    def center_for(self, point):
+        return self.left_center if point.real < 0 else -self.left_center.conjugate()
+
+
 def check_paper(page, paper):
     """The page is the size of the paper, and a printer can reach all that's on it."""
     near(page.size, PAPERS[paper], "the page's size", 0.001)
@@ -274,20 +330,21 @@ def check_cut_out(sheets, edges, title, notation):
             near(on_stone(sheet, ours), on_stone(sheets[0], first), "a label across a seam")
 
 
-def check_centers(cutting_list, shape, radius, depth, left_center, notation):
+def check_centers(cutting_list, arch):
+    notation = arch.notation
     inner = notation.length_in(cutting_list, "^Radius: {} inner")
     outer = notation.length_in(cutting_list, "^Radius: .*, {} outer$")
-    notation.check_label(inner, radius, "the inner radius")
-    notation.check_label(outer, radius + depth, "the outer radius")
-    if shape == "pointed":
+    notation.check_label(inner, arch.radius, "the inner radius")
+    notation.check_label(outer, arch.radius + arch.depth, "the outer radius")
+    if arch.shape == "pointed":
         pattern = "^Centers: on the springing line, each {} past the middle of the span$"
         stated = notation.length_in(cutting_list, pattern)
-    elif shape == "segmental":
+    elif arch.shape == "segmental":
         stated = -1j * notation.length_in(cutting_list, "^Center: {} below the middle of the span$")
     else:
         assert "\nCenter: the middle of the span, on the springing line\n" in cutting_list
         stated = 0
-    notation.check_label(stated, left_center, "the center")
+    notation.check_label(stated, arch.left_center, "the center")
 
 
 def read_set_back(cutting_list, outward, notation):
@@ -313,13 +370,13 @@ def read_entries(cutting_list, pages):
     return listed
 
 
-def check_overview(page, span, rise, stones):
+def check_overview(page, arch, stones):
     """The overview is the assembled arch in small, with each stone's number on that stone."""
     assert page.wording().startswith("Overview, not at full size\n")
     (left, right), (middle, crown) = [stroke.corners() for stroke in page.strokes if stroke.is_dashed]
-    scale = (right - left) / span
+    scale = (right - left) / arch.span
     near(middle, (left + right) / 2, "the overview's middle")
-    near(crown, middle + rise * 1j * scale, "the overview's crown")
+    near(crown, middle + arch.rise * 1j * scale, "the overview's crown")
 
     outlines = [stroke for stroke in page.strokes if stroke.is_closed]
     numbers = {int(text.words): text for text in page.texts if text.words.isdigit()}
@@ -389,20 +446,21 @@ def check_flat_tops(count):
     assert len(set(found)) == 6, "each shape should have been numbered in both places"
 
 
-def check_keystone(cutting_list, laid, rise, key_width, key_depth, notation):
+def check_keystone(cutting_list, arch, laid):
     """The keystone, as it's laid, has the width and depth that were asked for, and just fits its block."""
     left, right = laid["left joint"][-1], laid["right joint"][0]
     near(left, -right.conjugate(), "the keystone's left corner")
-    if key_width:
-        near(right - left, notation.millimeters(key_width), "the keystone's width")
-    assert ("top" in laid) == bool(key_depth)
-    if key_depth:
+    if arch.key_width:
+        near(right - left, arch.key_width, "the keystone's width")
+    assert ("top" in laid) == bool(arch.key_depth)
+    if arch.key_depth:
         start, end = laid["top"]
-        near(start.imag, rise + notation.millimeters(key_depth), "the keystone's top")
+        near(start.imag, arch.rise + arch.key_depth, "the keystone's top")
         near(end.imag, start.imag, "the other end of the keystone's top")
 
     points = [point for edge in laid.values() for point in edge]
     across, up = [point.real for point in points], [point.imag for point in points]
+    notation = arch.notation
     line = re.search(r"^Supports: .*\n(Keystone: .*)", cutting_list, re.M)[1]
     stated = notation.length_in(line, "^Keystone: {} wide at the opening, ")
     notation.check_label(stated, abs(right - left), "its width")
@@ -411,120 +469,131 @@ def check_keystone(cutting_list, laid, rise, key_width, key_depth, notation):
         assert -TOLERANCE < spare < notation.last_place + TOLERANCE, f"{line!r} has {spare} mm to spare"
 
 
-def check(shape, span, rise, depth, count, mortar, notation=MM, paper="a4", key_width=None, key_depth=None):
-    options = f"--span {span} --rise {rise} --depth {depth} --stones {count} --mortar {mortar}"
-    options += f" --key-width {key_width}" if key_width else ""
-    options += f" --key-depth {key_depth}" if key_depth else ""
-    options += f" {notation.options}"
-    command = f"{shape} {options} --paper {paper}"
-    print(command)
-    printed = subprocess.check_output([os.environ["PROGRAM"], *command.split()], text=True)
-    symbol = notation.symbol
-    arch_name = f"{shape} arch, span {span} {symbol}, rise {rise} {symbol}"
-    ring_name = f"{count} stone{'s' * (count > 1)}, depth {depth} {symbol}, mortar {mortar} {symbol}"
-    heading = f"{arch_name}, {ring_name}"
-    heading += f", key width {key_width} {symbol}" if key_width else ""
-    heading += f", key depth {key_depth} {symbol}" if key_depth else ""
-    span, rise, depth, mortar = (notation.millimeters(length) for length in (span, rise, depth, mortar))
+def draw(request):
+    """Returns the lines of the cutting list that the program printed, and the PDF's pages."""
+    outcome = request.run()
+    assert outcome.returncode == 0, outcome.stderr
     pages = list(read_pages("arch.pdf"))
     for page in pages:
-        check_paper(page, paper)
+        check_paper(page, request.paper)
         check_legible(page)
-    cutting_list = pages[0].wording()
-    *lines, receipt = filter(None, printed.splitlines())
-    assert lines[:2] == [f"A {arch_name}", ring_name] and "\n".join(lines) in cutting_list
-    assert receipt == f"Wrote {len(pages)} pages to arch.pdf. Print on {paper} paper at 100%."
-    entries = read_entries(cutting_list, pages)
-    assert len(entries) == count
+    *printed, receipt = filter(None, outcome.stdout.splitlines())
+    assert receipt == f"Wrote {len(pages)} pages to arch.pdf. Print on {request.paper} paper at 100%."
+    return printed, pages
 
-    radius = span / 4 + rise**2 / span if shape == "pointed" else span**2 / (8 * rise) + rise / 2
-    left_center = complex(radius - span / 2, 0) if shape == "pointed" else complex(0, rise - radius)
-    check_centers(cutting_list, shape, radius, depth, left_center, notation)
 
-    def center_for(point):
-        return left_center if point.real < 0 else -left_center.conjugate()
+def cut_template(pages, arch, position, entry):
+    """Returns a stone's edges by name, having checked them against its sheets and its entry in the list."""
+    sheets = [page for page in pages if page.wording().startswith(f"Stone {position} of {arch.count}:")]
+    edges = name_edges(tape(sheets))
+    check_lengths(entry, edges, arch.notation)
+    title = title_of(position, arch.count)
+    check_cut_out(sheets, edges, title, arch.notation)
+    for sheet in sheets:
+        assert sheet.wording().startswith(f"{': '.join(title)}\n{arch.heading}\n")
+        check_within_frame(sheet)
+        check_lengths(sheet.wording(), edges, arch.notation)
+        check_rulers(sheet, arch.notation)
+    return edges
 
+
+def lay(edges, corner, outward):
+    """Moves a stone so that its left face starts at this inner corner, and runs this way."""
+    outer, inner = edges["left joint"]
+    turn = outward / direction(outer - inner)
+    return {name: [corner + (point - inner) * turn for point in edge] for name, edge in edges.items()}
+
+
+def check_on_curve(arch, laid):
+    for name, edge in laid.items():
+        for point in edge if "arc" in name else []:
+            near(abs(point - arch.center_for(point)), arch.radius + (arch.depth if "outer" in name else 0), name)
+    if "left inner arc" in laid:
+        near(laid["left inner arc"][-1], arch.rise * 1j, "the crown")
+
+
+def lay_stones(cutting_list, arch, templates):
+    """Returns the stones as they're laid from the left, having checked that they give the opening."""
     # Where the next stone's left face goes: its inner corner, and its direction outward. The first
     # is one joint's thickness from the support, which is where page 1 says, and its corner is on the
     # curve. Each of the others is one joint's thickness from the stone before it.
-    outward = direction(-span / 2 - left_center)
-    lift = mortar - read_set_back(cutting_list, outward, notation)
-    corner = first_corner = left_center + outward * complex(math.sqrt(radius**2 - lift**2), -lift)
-    first_outward = outward
+    outward = first_outward = direction(-arch.span / 2 - arch.left_center)
+    lift = arch.mortar - read_set_back(cutting_list, outward, arch.notation)
+    corner = first_corner = arch.left_center + outward * complex(math.sqrt(arch.radius**2 - lift**2), -lift)
     stones = []
-    for position in range(1, count + 1):
-        sheets = [page for page in pages if page.wording().startswith(f"Stone {position} of {count}:")]
-        edges = name_edges(tape(sheets))
-        check_lengths(entries[position - 1], edges, notation)
-        title = title_of(position, count)
-        check_cut_out(sheets, edges, title, notation)
-        for sheet in sheets:
-            assert sheet.wording().startswith(f"{': '.join(title)}\n{heading}\n")
-            check_within_frame(sheet)
-            check_lengths(sheet.wording(), edges, notation)
-            check_rulers(sheet, notation)
-
-        outer, inner = edges["left joint"]
-        turn = outward / direction(outer - inner)
-        laid = {name: [corner + (point - inner) * turn for point in edge] for name, edge in edges.items()}
+    for position, edges in enumerate(templates, 1):
+        laid = lay(edges, corner, outward)
+        check_on_curve(arch, laid)
         stones.append(laid)
-        for name, edge in laid.items():
-            for point in edge if "arc" in name else []:
-                near(abs(point - center_for(point)), radius + (depth if "outer" in name else 0), name)
-        if "left inner arc" in laid:
-            near(laid["left inner arc"][-1], rise * 1j, "the crown")
 
         last_corner, outer = laid["right joint"]
         outward = direction(outer - last_corner)
-        corner = last_corner - 1j * outward * mortar
+        corner = last_corner - 1j * outward * arch.mortar
         middle = (last_corner + corner) / 2
-        aim = 0 if shape == "pointed" and 2 * position == count else center_for(middle)
+        aim = 0 if arch.shape == "pointed" and 2 * position == arch.count else arch.center_for(middle)
         near(cross(outward, aim - middle), 0, "how far a joint's center line misses the center")
 
     near(last_corner, -first_corner.conjugate(), "the last stone's corner")
     near(outward, -first_outward.conjugate(), "the last joint's direction", 1e-5)
-    near(center_for(middle) + outward * radius, span / 2, "the end of the span")
-    check_overview(pages[0], span, rise, stones)
-    if key_width or key_depth:
-        check_keystone(cutting_list, stones[count // 2], rise, key_width, key_depth, notation)
+    near(arch.center_for(middle) + outward * arch.radius, arch.span / 2, "the end of the span")
+    return stones
+
+
+def assemble(request):
+    arch = Arch(request)
+    printed, pages = draw(request)
+    cutting_list = pages[0].wording()
+    assert printed[:2] == [f"A {arch.name}", arch.ring_name] and "\n".join(printed) in cutting_list
+    check_centers(cutting_list, arch)
+
+    entries = read_entries(cutting_list, pages)
+    assert len(entries) == arch.count
+    templates = [cut_template(pages, arch, position, entry) for position, entry in enumerate(entries, 1)]
+    stones = lay_stones(cutting_list, arch, templates)
+
+    check_overview(pages[0], arch, stones)
+    if arch.key_width or arch.key_depth:
+        check_keystone(cutting_list, arch, stones[arch.count // 2])
     else:
         assert "Keystone:" not in cutting_list
 
 
 for stone_count in (1, 2, 3, 8, 9):
-    check("semicircular", 1200, 600, 250, stone_count, 10)
-    check("segmental", 1800, 300, 220, stone_count, 8, paper="a3")
-    check("pointed", 1200, 1000, 250, stone_count, 10)
-check("semicircular", 90.5, 45.25, 21.5, 21, 0, CM, "a1")
-check("segmental", 72, 12, 10, 13, 0.375, INCH, "letter")
-check("semicircular", 36, 18, 8, 7, 0.375, INCH, "letter")
-check("segmental", 150, 40, 20, 6, 1.2, CM, "a3")
-check("pointed", 90, 70, 18, 7, 0.8, CM, "tabloid")
-check("segmental", 1000, 25, 200, 7, 3, paper="a2")
-check("pointed", 24, 48, 8, 12, 1.5, INCH, "tabloid")
-check("pointed", 6000, 3100, 600, 31, 15, paper="a0")
+    assemble(Request("semicircular", 1200, 600, 250, stone_count, 10))
+    assemble(Request("segmental", 1800, 300, 220, stone_count, 8, paper="a3"))
+    assemble(Request("pointed", 1200, 1000, 250, stone_count, 10))
+assemble(Request("semicircular", 90.5, 45.25, 21.5, 21, 0, CM, "a1"))
+assemble(Request("segmental", 72, 12, 10, 13, 0.375, INCH, "letter"))
+assemble(Request("semicircular", 36, 18, 8, 7, 0.375, INCH, "letter"))
+assemble(Request("segmental", 150, 40, 20, 6, 1.2, CM, "a3"))
+assemble(Request("pointed", 90, 70, 18, 7, 0.8, CM, "tabloid"))
+assemble(Request("segmental", 1000, 25, 200, 7, 3, paper="a2"))
+assemble(Request("pointed", 24, 48, 8, 12, 1.5, INCH, "tabloid"))
+assemble(Request("pointed", 6000, 3100, 600, 31, 15, paper="a0"))
 
 for keystone in ({"key_width": 260}, {"key_depth": 350}, {"key_width": 120, "key_depth": 246}):
-    check("semicircular", 1200, 600, 250, 9, 10, **keystone)
-    check("segmental", 1800, 300, 220, 7, 8, paper="a3", **keystone)
-    check("pointed", 1200, 1000, 250, 9, 10, **keystone)
-check("semicircular", 60, 30, 15, 3, 1, CM, "a2", key_width=20, key_depth=12.35)
-check("segmental", 72, 12, 10, 13, 0.375, INCH, "letter", key_width=8, key_depth=14)
+    assemble(Request("semicircular", 1200, 600, 250, 9, 10, **keystone))
+    assemble(Request("segmental", 1800, 300, 220, 7, 8, paper="a3", **keystone))
+    assemble(Request("pointed", 1200, 1000, 250, 9, 10, **keystone))
+assemble(Request("semicircular", 60, 30, 15, 3, 1, CM, "a2", key_width=20, key_depth=12.35))
+assemble(Request("segmental", 72, 12, 10, 13, 0.375, INCH, "letter", key_width=8, key_depth=14))
 
 # A keystone that's far taller than the arch, and one that's far wider.
-check("segmental", 1200, 200, 250, 5, 10, paper="a1", key_width=260, key_depth=2500)
-check("semicircular", 1200, 600, 250, 3, 0, paper="a1", key_width=1150, key_depth=100)
+assemble(Request("segmental", 1200, 200, 250, 5, 10, paper="a1", key_width=260, key_depth=2500))
+assemble(Request("semicircular", 1200, 600, 250, 3, 0, paper="a1", key_width=1150, key_depth=100))
 
 # The labels are coarser in fractions, but the stones have to fit just as closely.
-check("semicircular", "36-1/32", "18-1/64", "8-1/32", 7, "3/8", FRACTIONS, "letter")
-check("segmental", "72-1/2", 12, "9-3/4", 13, "1/32", FRACTIONS, "letter", key_width="8-1/32")
-check("pointed", "36-1/2", "30-1/4", 8, 9, "3/16", FRACTIONS, "tabloid", key_width="6-1/2", key_depth="10-3/4")
-check("pointed", 24, "47-63/64", "7-15/16", 12, "1-1/2", FRACTIONS)
+assemble(Request("semicircular", "36-1/32", "18-1/64", "8-1/32", 7, "3/8", FRACTIONS, "letter"))
+assemble(Request("segmental", "72-1/2", 12, "9-3/4", 13, "1/32", FRACTIONS, "letter", key_width="8-1/32"))
+keystone = {"key_width": "6-1/2", "key_depth": "10-3/4"}
+assemble(Request("pointed", "36-1/2", "30-1/4", 8, 9, "3/16", FRACTIONS, "tabloid", **keystone))
+assemble(Request("pointed", 24, "47-63/64", "7-15/16", 12, "1-1/2", FRACTIONS))
 
 # A heading that's far too long for the frame at its usual size.
-check("pointed", 900.123456, 800.123456, 200.123456, 5, 10.123456, key_width=260.123456, key_depth=350.123456)
+keystone = {"key_width": 260.123456, "key_depth": 350.123456}
+assemble(Request("pointed", 900.123456, 800.123456, 200.123456, 5, 10.123456, **keystone))
 
 # A keystone whose title has to be turned to leave room for its lengths.
-check("semicircular", 480, 240, 80, 5, 8, key_width=360, key_depth=28)
+assemble(Request("semicircular", 480, 240, 80, 5, 8, key_width=360, key_depth=28))
 
 check_flat_tops(200)
