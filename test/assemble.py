@@ -5,110 +5,15 @@ measures the opening.
 
 Points are complex numbers, in millimeters on the paper."""
 import cmath
-import itertools
 import math
-import os
-import random
 import re
-import subprocess
-from dataclasses import dataclass, replace
-from fractions import Fraction
 
+from measuring import TOLERANCE, check_legible, check_paper, cross, direction, is_inside, near
 from pdf_reader import read_pages
-
-TOLERANCE = 0.02
-
-# The standard sizes, upright. ISO 216 gives them in millimeters, and ANSI in inches.
-PAPERS = {
-    "a4": 210 + 297j,
-    "a3": 297 + 420j,
-    "a2": 420 + 594j,
-    "a1": 594 + 841j,
-    "a0": 841 + 1189j,
-    "letter": (8.5 + 11j) * 25.4,
-    "tabloid": (11 + 17j) * 25.4,
-}
-UNPRINTABLE = 25.4 / 4  # An office printer can't reach this close to the paper's edge.
+from request import CM, FRACTIONS, INCH, Request
 
 # What `tape` does.
 JOINING_HELP = "Trim the frame's top and left, then lay it on its neighbors' dashed lines so the diamonds match."
-
-
-def near(a, b, what, tolerance=TOLERANCE):
-    assert abs(a - b) <= tolerance, f"{what}: {a} should be {b}"
-
-
-def cross(a, b):
-    return (a.conjugate() * b).imag
-
-
-def direction(vector):
-    return vector / abs(vector)
-
-
-@dataclass(frozen=True)
-class Notation:
-    """How lengths are asked for and shown. Its own lengths are in millimeters."""
-    options: str
-    symbol: str
-    unit_size: float
-    last_place: float
-    rounding: float  # How far a label may be from the true length.
-    ruler_length: float
-    ruler_step: float
-    number_pattern: str = r"[\d.]+"
-
-    def millimeters(self, number):
-        """Converts a decimal, or a fraction such as 72-1/2."""
-        return float(sum(map(Fraction, str(number).split("-")))) * self.unit_size
-
-    def length_in(self, text, pattern):
-        """Reads the length that's at the {} in a pattern. It has to be in this notation."""
-        found = re.search(pattern.format(rf"({self.number_pattern}) {self.symbol}\b"), text, re.M)
-        assert found, f"no {pattern!r} in {self.symbol}, in {text!r}"
-        return self.millimeters(found[1])
-
-    def check_label(self, stated, measured, what):
-        near(stated, measured, what, self.rounding + TOLERANCE)
-
-
-MM = Notation("--unit mm", "mm", 1, last_place=0.1, rounding=0.05, ruler_length=100, ruler_step=10)
-CM = replace(MM, options="--unit cm", symbol="cm", unit_size=10)
-INCH = Notation("--unit inch", "in", 25.4, last_place=0.0254, rounding=0.05, ruler_length=101.6, ruler_step=25.4)
-FRACTIONS = replace(
-    INCH,
-    options="--unit inch --fractions",
-    last_place=25.4 / 16,
-    rounding=25.4 / 32,
-    number_pattern=r"\d+|(?:\d+-)?\d+/\d+",
-)
-
-
-@dataclass(frozen=True)
-class Request:
-    """An arch as the mason asks for it. Its lengths are as they're typed."""
-    shape: str
-    span: float | str
-    rise: float | str
-    depth: float | str
-    count: int
-    mortar: float | str
-    notation: Notation = MM
-    paper: str = "a4"
-    key_width: float | str | None = None
-    key_depth: float | str | None = None
-
-    def command(self):
-        options = f"--span {self.span} --rise {self.rise} --depth {self.depth}"
-        options += f" --stones {self.count} --mortar {self.mortar}"
-        options += f" --key-width {self.key_width}" if self.key_width else ""
-        options += f" --key-depth {self.key_depth}" if self.key_depth else ""
-        return f"{self.shape} {options} {self.notation.options} --paper {self.paper}"
-
-    def run(self):
-        """Runs the program, which writes arch.pdf unless it refuses."""
-        print(self.command())
-        return subprocess.run([os.environ["PROGRAM"], *self.command().split()], capture_output=True, text=True)
 
 
 class Arch:
@@ -138,24 +43,6 @@ class Arch:
 
     def center_for(self, point):
         return self.left_center if point.real < 0 else -self.left_center.conjugate()
-
-
-def check_paper(page, paper):
-    """The page is the size of the paper, and a printer can reach all that's on it."""
-    near(page.size, PAPERS[paper], "the page's size", 0.001)
-    marks = [point for mark in page.strokes + page.texts if not mark.is_clipped for point in mark.points()]
-    for point in marks + list(page.window or []):
-        rest = page.size - point
-        assert min(point.real, point.imag, rest.real, rest.imag) >= UNPRINTABLE, f"{point} is off the page"
-
-
-def check_legible(page):
-    """The lines of text, which are all level, don't run into each other or into the drawing's window."""
-    boxes = [(text.points()[0], text.points()[2], text.words) for text in page.texts if not text.is_clipped]
-    boxes += [(*page.window, "the drawing")] if page.window else []
-    for (low, high, one), (other_low, other_high, other) in itertools.combinations(boxes, 2):
-        gaps = (low - other_high, other_low - high)
-        assert any(gap.real >= 0 or gap.imag >= 0 for gap in gaps), f"{one!r} runs into {other!r}"
 
 
 def check_within_frame(sheet):
@@ -297,11 +184,6 @@ def title_of(position, count):
     return [f"Stone {position} of {count}", "keystone" if 2 * position == count + 1 else place]
 
 
-def is_inside(point, border):
-    turning = sum(cmath.phase((b - point) / (a - point)) for a, b in zip(border, border[1:] + border[:1]))
-    return abs(turning) > math.pi
-
-
 def check_cut_out(sheets, edges, title, notation):
     """Once the template is cut out, it still has its position, and each length beside its edge."""
     labels = [text for text in sheets[0].texts if text.is_clipped]
@@ -390,60 +272,6 @@ def check_overview(page, arch, stones):
     for text in page.texts:
         low, _, high, _ = text.points()
         assert text.words.isdigit() or high.imag < min(heights) or low.imag > max(heights), f"it hides {text.words!r}"
-
-
-def crosses(line, other):
-    def straddles(a, b, c, d):
-        return cross(b - a, c - a) * cross(b - a, d - a) < 0
-
-    return straddles(*line, *other) and straddles(*other, *line)
-
-
-def check_key_number(page, position):
-    """A flat-topped keystone's number is inside it or just above its top, clear of all lines and text.
-    Returns which of the two."""
-    numbers = [text for text in page.texts if text.words == str(position)]
-    assert len(numbers) == 1, "the keystone has no number"
-    box = numbers[0].points()
-    check_legible(page)
-    for stroke in page.strokes:
-        for line in itertools.pairwise(stroke.points()):
-            is_crossed = any(crosses(line, side) for side in itertools.pairwise(box + box[:1]))
-            assert not is_crossed and not is_inside(line[0], box), "the keystone's number is on a line"
-
-    border = [stroke for stroke in page.strokes if stroke.is_closed][position - 1].points()
-    if is_inside(box[0], border):
-        return "inside"
-    across = [point.real for point in border]
-    near((sum(box) / 4).real, (min(across) + max(across)) / 2, "the middle of the keystone's number")
-    assert 0 < box[0].imag - max(point.imag for point in border) < 2, "the number isn't just above the top"
-    return "above"
-
-
-def check_flat_tops(count):
-    """Reads page 1 of this many arches of all proportions, with flat tops from paper-thin to towering."""
-    rng = random.Random(1)
-
-    def between(low, high):
-        return round(low * (high / low) ** rng.random(), 3)
-
-    found = []
-    while len(found) < count:
-        shape, paper = rng.choice(["semicircular", "segmental", "pointed"]), rng.choice(list(PAPERS))
-        span, position = between(100, 6000), rng.choice([2, 3, 5, 8])
-        rise = span * {"semicircular": 0.5, "segmental": between(0.01, 0.49), "pointed": between(0.51, 3)}[shape]
-        command = f"{shape} --span {span} --rise {rise:.4f} --depth {between(1, 300)} --stones {2 * position - 1}"
-        command += f" --mortar {rng.choice([0, 10])} --key-depth {between(0.1, 3000)} --paper {paper}"
-        command += rng.choice(["", f" --key-width {span * between(0.002, 0.98):.3f}"])
-        outcome = subprocess.run([os.environ["PROGRAM"], *command.split()], capture_output=True, text=True)
-        if outcome.returncode == 1:  # It was refused, most likely as too shallow for its joints.
-            continue
-        print(command)
-        assert outcome.returncode == 0, outcome.stderr
-        page = next(read_pages("arch.pdf"))
-        check_paper(page, paper)
-        found.append((shape, check_key_number(page, position)))
-    assert len(set(found)) == 6, "each shape should have been numbered in both places"
 
 
 def check_keystone(cutting_list, arch, laid):
@@ -595,5 +423,3 @@ assemble(Request("pointed", 900.123456, 800.123456, 200.123456, 5, 10.123456, **
 
 # A keystone whose title has to be turned to leave room for its lengths.
 assemble(Request("semicircular", 480, 240, 80, 5, 8, key_width=360, key_depth=28))
-
-check_flat_tops(200)
