@@ -22,11 +22,7 @@ fn Ring.key_joint_angle_for(self, width: F64) -> F64? {
 
 // Whether every stone but the keystone can be cut.
 pub fn Ring.has_side_stones(self) -> Bool {
-  for position in 1..=@stone_count {
-    if position != @key_position and @cut(position) is none { return false }
-  }
-
-  true
+  @can_cut(1, @key_position - 1) and @can_cut(@key_position + 1, @stone_count)
 }
 
 // Whether the keystone itself can be cut.

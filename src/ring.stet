@@ -90,10 +90,27 @@ pub fn Ring.of(design: Design, key_width: F64?) -> Ring? {
 
 fn Ring.cut(self, position: Int) -> Stone? { Stone.of(try @stone_at(position)) }
 
-// Why this stone can't be cut. A keystone's own width sets every stone's, so it takes the blame.
+fn Ring.can_cut(self, first: Int, last: Int) -> Bool {
+  claim if result {
+    every position in first..=last { @cut(position) is not none }
+  }
+
+  for position in first..=last {
+    invariant every earlier in first..position { @cut(earlier) is not none }
+
+    if @cut(position) is none { return false }
+  }
+
+  true
+}
+
+// Why this stone is the first that can't be cut. A keystone's own width sets every stone's, so it
+// takes the blame, and it's only too narrow if no other stone is lost.
 fn Ring.blame_for(self, position: Int) -> CuttingProblem {
   if @key_joint_angle is none { return :lost_stone(position) }
-  if @has_side_stones() { :key_too_narrow } else { :key_too_wide }
+
+  is_only_keystone = position == @key_position and @can_cut(position + 1, @stone_count)
+  if is_only_keystone { :key_too_narrow } else { :key_too_wide }
 }
 
 // A stone's joint face, as the angles at which it meets the inner and the outer arc.
