@@ -96,8 +96,6 @@ fn Ring.can_cut(self, first: Int, last: Int) -> Bool {
   }
 
   for position in first..=last {
-    invariant every earlier in first..position { @cut(earlier) is not none }
-
     if @cut(position) is none { return false }
   }
 
